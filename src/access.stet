@@ -1,23 +1,77 @@
 // Who is calling, and which rows they may reach. A statement takes each table from one of these
 // functions, and the library adds the team's condition, so a handler can't forget it.
 
+import error
+import json { Json }
 import keys
-import sql
+import sql { Row }
 import server/auth
-import server/http { Staff }
+import server/db { Tx }
+import server/http { SignedIn, Staff }
+import server/owned
+import server/row_ids { Id }
 import server/tables
+import server/verbs
 
 // ## Signing in
 
 // The library's role for the operator, who adds teams but belongs to none.
 pub const admin_role = 1
 
+const member_prefix: Literal = "member/"
+
+data TokenOwner is Row { id: Int }
+
+// The admin's token is a setting. Every other is stored, as its hash.
 pub fn sign_in(request: http.SignInRequest, admin_token: keys.Key) -> auth.SignIn<Text> {
   proof = auth.verify_key("ADMIN_TOKEN", request.bearer(), admin_token) catch e {
     return auth.key_unavailable(e)
   }
 
-  auth.by_proof_lookup(proof, _ => :found("admin", admin_role))
+  if proof is not none {
+    return auth.by_proof_lookup(proof, _ => :found("admin", admin_role))
+  }
+
+  auth.by_hash(request.bearer(), hash => {
+    owner = Members.whole().find_by_token<TokenOwner>("token_hash", hash) else return :unknown
+    :found("{member_prefix}{owner.id}", 0)
+  })
+}
+
+// ## Callers
+// A handler's first parameter is one of these types, or Staff for the admin.
+
+pub type Role = dancer | captain | choreographer
+pub Role is Json
+pub Role is Row
+
+data Seat is Row { id: Id<Members>, role: Role }
+
+// Anyone on a team.
+pub check Member { team: owned.TenantOf<Team>, pub readonly id: Id<Members>, role: Role }
+
+pub check Choreographer { pub readonly member: Member }
+
+// In a change, this waits for the team's lock, and reads the caller's role once it has that.
+fn admit_member(edit tx: Tx, by: SignedIn<Text>, roles: [Role]) -> Member {
+  found = Members.tenant_of_row(edit tx, by.owner(), "true") else fail error.forbidden()
+  (team, seat) = Members.admit_in(edit tx, by.owner(), found.id)
+  if not roles.has(seat.role) { fail error.forbidden() }
+  Member { team, id: seat.id, role: seat.role }
+}
+
+pub Member is verbs.Caller<Text> {
+  checks = ["member"]
+  fn admit(take by: SignedIn<Text>, _given: (), edit tx: Tx) -> Member {
+    admit_member(edit tx, by, Role.all)
+  }
+}
+
+pub Choreographer is verbs.Caller<Text> {
+  checks = ["member", "not dancer", "not captain"]
+  fn admit(take by: SignedIn<Text>, _given: (), edit tx: Tx) -> Choreographer {
+    Choreographer { member: admit_member(edit tx, by, [:choreographer]) }
+  }
 }
 
 // ## Tables
@@ -33,8 +87,41 @@ Teams is tables.OfTenant {
   tenant_column = "id"
 }
 
+pub type Members {}
+
+Members is tables.OfTenant {
+  Tenant = Team
+  name = "member"
+  tenant_column = "team_id"
+}
+
+Members is tables.Admits {
+  Row = Seat
+  member_column = "id"
+  id_prefix = member_prefix
+  admits_if = "token_hash is not null"
+}
+
+pub Members is row_ids.Table {
+  Key = Int
+  fn column() -> row_ids.Column { Members.whole().ids_in("id") }
+}
+
 // ## What the admin may reach
 
-pub fn all_teams(admin: Staff<Text>) -> sql.Writable<Teams, sql.Everyone> {
-  Teams.whole().for_staff(admin)
+// Returns the new team's members, of whom there are none yet.
+pub fn add_team(_admin: Staff<Text>, edit tx: Tx, name: Str) -> sql.Writable<Members> {
+  Members.writable(Teams.add_tenant(edit tx, "name = {name}"))
 }
+
+pub fn all_choreographers(admin: Staff<Text>) -> sql.Writable<Members, sql.Everyone> {
+  Members.whole().for_staff(admin).where("role = {Role.choreographer}")
+}
+
+// ## What any member may reach
+
+pub fn Member.roster(self) -> sql.Rows<Members> { Members.readable(@team) }
+
+// ## What a choreographer may reach
+
+pub fn Choreographer.roster(self) -> sql.Writable<Members> { Members.writable(@member.team) }

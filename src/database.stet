@@ -11,5 +11,17 @@ pub Migrations is db.Schema {
     db.app_id("995d32ca2a1d7f5b"),
     idempotency_sql.create_table,
     db.step("create_team", "create table team (id bigserial primary key, name text not null)"),
+    db.step(
+      "create_member",
+      """
+        create table member (
+          id bigserial primary key,
+          team_id bigint not null references team,
+          name text not null,
+          role text not null check (role in ('dancer', 'captain', 'choreographer')),
+          token_hash bytea unique,
+          unique (team_id, id))
+        """,
+    ),
   ]
 }

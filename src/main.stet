@@ -10,10 +10,12 @@ import server/db { Db }
 import server/http
 import ./access
 import ./database
+import ./members
 import ./teams
 
 fn add_routes(edit router: http.Router<Text>) {
   teams.add_routes(edit router)
+  members.add_routes(edit router)
   router.health("/healthz", () => true)
 }
 
@@ -32,9 +34,9 @@ fn main() {
   // Check the settings first, since a migration can't be undone.
   http_config.validate(host)
 
-  // Transactions behave as if they ran one at a time, across all copies of the server. So what a
-  // handler has checked is still true when it commits.
-  var opened = db.open_from_settings(db.all_serializable())
+  // Admitting a member to a change locks their team, across all copies of the server. So a team's
+  // changes take turns, and what a handler has checked is still true when it commits.
+  var opened = db.open_from_settings(db.all_read_committed())
   opened.migrate<database.Migrations>()
 
   // Up to four cores serve requests. They share what's created above, and the database's

@@ -1,5 +1,7 @@
 // These tests run the real server beside an empty database, on a simulated network and clock.
+import json
 import keys { FakeKeys }
+import tasks
 import server/db { Schema }
 import server/scenarios { Reply, TestClient, anonymous, as_user }
 import server/test_db
@@ -20,15 +22,77 @@ fn with_token(name: Str, token: Str) -> TestClient {
 
 fn admin() -> TestClient { with_token("admin", admin_token) }
 
-// ## Teams
+data Person { id: Int, client: TestClient }
+data Troupe { choreographer: Person, captain: Person, ann: Person, bo: Person }
 
-test "only the admin adds a team" {
+fn add_team(name: Str) -> Person {
+  body = json.object().put("name", name).put("choreographer", "{name} Cho").finish()
+  id = admin().post("/teams", body).int_at("choreographer_id")
+  token = admin().post("/choreographers/{id}/token", "").text_at("token")
+  Person { id, client: with_token("{name} Cho", token) }
+}
+
+fn add_member(by: Person, name: Str, role: Str) -> Person {
+  body = json.object().put("name", name).put("role", role).finish()
+  id = by.client.post("/members", body).int_at("id")
+  Person {
+    id,
+    client: with_token(name, by.client.post("/members/{id}/token", "").text_at("token")),
+  }
+}
+
+fn add_troupe(name: Str = "Comets") -> Troupe {
+  choreographer = add_team(name)
+  Troupe {
+    captain: add_member(choreographer, "{name} Cap", "captain"),
+    ann: add_member(choreographer, "{name} Ann", "dancer"),
+    bo: add_member(choreographer, "{name} Bo", "dancer"),
+    choreographer,
+  }
+}
+
+// ## Teams and members
+
+test "only the admin adds a team, and the admin is on none" {
   with_server(() => {
-    team = `{"name":"Comets"}`
+    team = `{"name":"Comets","choreographer":"Cho"}`
     expect anonymous().post("/teams", team).status() == 401
     expect with_token("eve", "a guess at the admin's token").post("/teams", team).status() == 401
-    expect admin().post("/teams", `{"name":""}`).status() == 400
-    expect admin().post("/teams", team).status() == 201
+    expect admin().post("/teams", `{"name":"","choreographer":"Cho"}`).status() == 400
+
+    Troupe { choreographer, ann, .. } = add_troupe()
+    expect choreographer.client.post("/teams", team).status() == 403
+    expect choreographer.client.post("/choreographers/{choreographer.id}/token", "").status() == 403
     expect test_db.rows("select name from team") == [["Comets"]]
+    expect admin().get("/members").status() == 403
+    expect admin().post("/choreographers/{ann.id}/token", "").status() == 404
+  })
+}
+
+test "only a choreographer hands out tokens, and a replaced or revoked one stops working" {
+  with_server(() => {
+    Troupe { choreographer, captain, ann, bo } = add_troupe()
+    expect ann.client.get("/me").body == `{"id":3,"name":"Comets Ann","role":"dancer"}`
+    expect captain.client.post("/members/{ann.id}/token", "").status() == 403
+    expect choreographer.client.post("/members/{ann.id}/token", "").status() == 201
+    expect ann.client.get("/me").status() == 401
+    expect choreographer.client.delete("/members/{bo.id}/token").status() == 204
+    expect bo.client.get("/me").status() == 401
+    expect captain.client.get("/members").int_at("items.size") == 4
+  })
+}
+
+test "a team keeps a choreographer, even if two demote each other at once" {
+  with_server(() => {
+    (first, demotion) = (add_team("Comets"), `{"role":"dancer"}`)
+    expect first.client.put("/members/{first.id}/role", demotion).status() == 409
+    expect first.client.delete("/members/{first.id}/token").status() == 409
+
+    both = [first, add_member(first, "Second", "choreographer")]
+    statuses = tasks.map_index(2, i => {
+      both[i].client.put("/members/{both[1 - i].id}/role", demotion).status()
+    })
+
+    expect statuses.sorted() == [204, 403]
   })
 }

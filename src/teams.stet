@@ -1,23 +1,34 @@
-// The admin adds teams.
+// The admin adds each team with its first choreographer, who then adds everyone else.
 import json { Json }
+import server/auth
 import server/db { Tx }
 import server/http { Created, Staff }
-import server/row
+import server/row_ids { Id }
 import server/verbs { Verbs }
-import ./access
+import ./access { Members }
+import ./members { Name, NewMember }
 
-pub fn add_routes(edit router: http.Router<Text>) { router.change("POST /teams", add_team) }
+pub fn add_routes(edit router: http.Router<Text>) {
+  router.change("POST /teams", add_team)
 
-pub type Name = Text where 1 <= it.char_count() <= 100
+  // A token is never stored, so a retry can't be sent the same one. It gets a new one.
+  router.change("POST /choreographers/:id/token", replace_token, key: :ignored)
+}
 
-data NewTeam is Json { name: Name }
-data AddedTeam is Json { id: Int }
+data NewTeam is Json { name: Name, choreographer: Name }
+data AddedTeam is Json { choreographer_id: Id<Members> }
 
 fn add_team(admin: Staff<Text>, edit tx: Tx, new: NewTeam) -> Created<AddedTeam> {
-  id = row.required(
-    tx.execute_one<Int>(
-      "insert into {access.all_teams(admin)} (name) values ({new.name}) returning id"
-    )
+  roster = access.add_team(admin, edit tx, new.name)
+  first = members.add(edit tx, roster, NewMember { name: new.choreographer, role: :choreographer })
+  Created(AddedTeam { choreographer_id: first.id })
+}
+
+// This gives a team's first choreographer their token, or replaces one that's lost.
+fn replace_token(admin: Staff<Text>, edit tx: Tx, id: Id<Members>) -> http.Response {
+  token = auth.new_token()
+  tx.must_change(
+    "update {access.all_choreographers(admin)} set token_hash = {token.hash} where id = {id}"
   )
-  Created(AddedTeam { id })
+  http.json_with_token(201, "token", token)
 }
