@@ -1,0 +1,50 @@
+// Whether a path asks a dancer to move too fast.
+import ./paths { Mark, Path }
+
+pub type Tempo = Int where 1 <= it <= 1_000   // counts a minute
+pub type Speed = Int where 1 <= it <= 10_000  // centimeters a second
+
+// The move takes counts * 60 / tempo seconds. Both sides are multiplied by the tempo, and squared.
+pub spec fn is_too_fast(from: Mark, to: Mark, tempo: Int, top_speed: Int) -> Bool {
+  (across, along) = ((to.x - from.x) * tempo, (to.y - from.y) * tempo)
+  reach = top_speed * (to.count - from.count) * 60
+  across * across + along * along > reach * reach
+}
+
+pub spec fn keeps_pace(path: Path, tempo: Int, top_speed: Int) -> Bool {
+  every i in 1..path.marks.size {
+    not is_too_fast(path.marks[i - 1], path.marks[i], tempo, top_speed)
+  }
+}
+
+pub data Move { from: Mark, to: Mark }
+
+pub spec fn is_move_of(move: Move, path: Path) -> Bool {
+  any i in 1..path.marks.size { move.from == path.marks[i - 1] and move.to == path.marks[i] }
+}
+
+fn Move.squared_length(self) -> Int {
+  (across, along) = (@to.x - @from.x, @to.y - @from.y)
+  across * across + along * along
+}
+
+// Returns the first move that's over the top speed. One at exactly that speed is allowed.
+pub fn find_sprint(path: Path, tempo: Tempo, top_speed: Speed) -> Move? {
+  claim (result is none) == keeps_pace(path, tempo, top_speed)
+  claim if result is some(move) {
+    is_move_of(move, path) and is_too_fast(move.from, move.to, tempo, top_speed)
+  }
+
+  for i in 1..path.marks.size {
+    move = Move { from: path.marks[i - 1], to: path.marks[i] }
+    reach = i128(top_speed) * 60 * (move.to.count - move.from.count)
+    if move.squared_length() * tempo * tempo > reach * reach { return move }
+  }
+
+  none
+}
+
+// The move's speed in centimeters a second, for people to read.
+pub fn Move.speed(self, tempo: Tempo) -> F64 {
+  F64(@squared_length()).sqrt() * F64(tempo) / F64(60 * (@to.count - @from.count))
+}
