@@ -1,0 +1,71 @@
+// Whether a point that moves in a straight line, at a steady pace, comes within a radius of the
+// origin. The point is one dancer as another sees them. Nothing is sampled or rounded.
+import big { Integer }
+
+part proofs/drift
+
+// An exact time, of ticks / per counts.
+pub data Instant { ticks: i128, per: i128 } where per > 0
+
+// The same for claims, whose numbers have no limit. So `every t: Time` is every fraction.
+pub spec data Time { ticks: Int, per: Int } where per > 0
+
+pub spec fn Instant.time(self) -> Time { Time { ticks: @ticks, per: @per } }
+
+pub spec fn Time.is_between(self, start: Int, end: Int) -> Bool {
+  start * @per <= @ticks <= end * @per
+}
+
+// At time t the point is at (x + dx * t, y + dy * t).
+pub data Drift { x: Int, y: Int, dx: Int, dy: Int, radius: Int }
+
+pub spec fn Drift.is_inside(self, t: Time) -> Bool {
+  (x, y, radius) = (@x * t.per + @dx * t.ticks, @y * t.per + @dy * t.ticks, @radius * t.per)
+  x * x + y * y < radius * radius
+}
+
+// Returns the time from start to end at which the point is nearest, if it's then inside the radius.
+pub fn Drift.find_inside(self, start: Int, end: Int) -> Instant? {
+  claim if start <= end and result is some(at) {
+    at.time().is_between(start, end) and @is_inside(at.time())
+  }
+
+  claim if result is none {
+    every t: Time { not (t.is_between(start, end) and @is_inside(t)) }
+  }
+
+  // The squared distance, less the squared radius, is a * t² + 2 * b * t + c.
+  a = i128(@dx) * @dx + i128(@dy) * @dy
+  b = i128(@x) * @dx + i128(@y) * @dy
+  c = i128(@x) * @x + i128(@y) * @y - i128(@radius) * @radius
+  prove every t: Time { @is_inside(t) == (height(a, b, c, t) < 0) } by { expands(self, a, b, c, t) }
+
+  // If it's still closing in at the end, or already leaving at the start, that's its nearest.
+  is_closing = a * end + b <= 0
+  if is_closing or a * start + b >= 0 {
+    count = if is_closing { end } else { start }
+    if (a * count + 2 * b) * count + c < 0 { return Instant { ticks: count, per: 1 } }
+    prove every t: Time {
+      if t.is_between(start, end) { height(a, b, c, t) >= 0 }
+    } by {
+      rises_from(a, b, c, count, t)
+    }
+
+    return none
+  }
+
+  // Otherwise it's nearest at -b / a. These products can be too wide for an i128.
+  if product(a, c).compare(product(b, b)) < 0 {
+    proof dips(a, b, c)
+    return Instant { ticks: -b, per: a }
+  }
+
+  prove every t: Time { height(a, b, c, t) >= 0 } by { never_dips(a, b, c, t) }
+  none
+}
+
+fn product(first: i128, second: i128) -> Integer {
+  claim result.value() == first * second
+
+  Integer.from_i128(first).mul(Integer.from_i128(second))
+}
