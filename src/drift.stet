@@ -69,3 +69,12 @@ fn product(first: i128, second: i128) -> Integer {
 
   Integer.from_i128(first).mul(Integer.from_i128(second))
 }
+
+// The time in counts, for people to read.
+pub fn Instant.count(self) -> F64 { F64(@ticks) / F64(@per) }
+
+// How far the point is from the origin, for people to read.
+pub fn Drift.distance_at(self, at: Instant) -> F64 {
+  (x, y) = (F64(@x) + F64(@dx) * at.count(), F64(@y) + F64(@dy) * at.count())
+  (x * x + y * y).sqrt()
+}

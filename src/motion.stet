@@ -1,0 +1,66 @@
+// Where a dancer is between their marks.
+import ./drift { Time }
+import ./paths { Mark, Path, last_count }
+
+// The point (x / scale, y / scale).
+pub spec data Point { x: Int, y: Int, scale: Int }
+
+// A dancer moves in a straight line, at a steady pace, from each mark to the next. Before their
+// first and after their last, they stand on it. This is what the claims mean by where someone is.
+pub spec fn position(path: Path, t: Time) -> Point {
+  marks = path.marks
+  if marks.is_empty() { return Point { x: 0, y: 0, scale: 0 } }
+
+  next = marks.find_where(mark => mark.count * t.per > t.ticks) else marks.size
+  if next == 0 { return Point { x: marks[0].x, y: marks[0].y, scale: 1 } }
+
+  from = marks[next - 1]
+  if next == marks.size { return Point { x: from.x, y: from.y, scale: 1 } }
+
+  to = marks[next]
+  (gone, left) = (t.ticks - from.count * t.per, to.count * t.per - t.ticks)
+  Point { x: from.x * left + to.x * gone, y: from.y * left + to.y * gone, scale: gone + left }
+}
+
+// One straight part of a path. At count t, from start to end, the dancer is at
+// (x + dx * t, y + dy * t) / scale.
+pub data Leg { start: Int, end: Int, x: Int, y: Int, dx: Int, dy: Int, scale: Int }
+
+pub spec fn Leg.is_at(self, t: Time, point: Point) -> Bool {
+  @scale > 0
+    and point.scale > 0
+    and point.x * (@scale * t.per) == (@x * t.per + @dx * t.ticks) * point.scale
+    and point.y * (@scale * t.per) == (@y * t.per + @dy * t.ticks) * point.scale
+}
+
+// Returns the leg that leads to marks[next]. The first and the last leg stand still, and reach past
+// every count that there can be.
+pub fn leg_to(path: Path, next: Int) -> Leg {
+  require not path.marks.is_empty(), 0 <= next <= path.marks.size
+  claim result.start == if next == 0 { -1 } else { path.marks[next - 1].count }
+  claim result.end == if next == path.marks.size { last_count + 1 } else { path.marks[next].count }
+  claim every t: Time {
+    if t.is_between(result.start, result.end) { result.is_at(t, position(path, t)) }
+  }
+
+  marks = path.marks
+  if next == 0 { return standing(marks[0], -1, marks[0].count) }
+
+  from = marks[next - 1]
+  if next == marks.size { return standing(from, from.count, last_count + 1) }
+
+  to = marks[next]
+  Leg {
+    start: from.count,
+    end: to.count,
+    x: from.x * to.count - to.x * from.count,
+    y: from.y * to.count - to.y * from.count,
+    dx: to.x - from.x,
+    dy: to.y - from.y,
+    scale: to.count - from.count,
+  }
+}
+
+fn standing(on: Mark, start: Int, end: Int) -> Leg {
+  Leg { start, end, x: on.x, y: on.y, dx: 0, dy: 0, scale: 1 }
+}

@@ -1,0 +1,50 @@
+// Why the gap between two legs says how close their dancers are.
+part of spacing
+
+spec fn is_on_leg(path: Path, next: Int, count: Int) -> Bool {
+  marks = path.marks
+  0 <= next <= marks.size
+    and (if next == 0 { -1 } else { marks[next - 1].count }) <= count
+    and (next == marks.size or count < marks[next].count)
+}
+
+spec fn is_clear_until(a: Path, b: Path, spacing: Int, count: Int) -> Bool {
+  every t: Time {
+    if t.is_between(0, count) { not are_too_close(a, b, spacing, t) }
+  }
+}
+
+proof fn gap_is_distance(a: Leg, b: Leg, spacing: Int, gap: Drift, p: Point, q: Point, t: Time) {
+  require a.is_at(t, p), b.is_at(t, q)
+  require gap.x == a.x * b.scale - b.x * a.scale, gap.dx == a.dx * b.scale - b.dx * a.scale
+  require gap.y == a.y * b.scale - b.y * a.scale, gap.dy == a.dy * b.scale - b.dy * a.scale
+  require gap.radius == spacing * a.scale * b.scale
+  claim is_closer_than(spacing, p, q) == gap.is_inside(t)
+
+  // The two tests measure the same lengths, at these two scales.
+  (of_gap, of_points) = (a.scale * b.scale * t.per, p.scale * q.scale)
+  (across, along) = (p.x * q.scale - q.x * p.scale, p.y * q.scale - q.y * p.scale)
+  (x, y) = (gap.x * t.per + gap.dx * t.ticks, gap.y * t.per + gap.dy * t.ticks)
+  prove of_gap > 0 and of_points > 0
+  prove across * of_gap == x * of_points
+  prove along * of_gap == y * of_points
+  prove (spacing * p.scale * q.scale) * of_gap == (gap.radius * t.per) * of_points
+  scale_is_ignored(
+    across,
+    along,
+    spacing * p.scale * q.scale,
+    of_gap,
+    x,
+    y,
+    gap.radius * t.per,
+    of_points,
+  )
+}
+
+proof fn scale_is_ignored(x: Int, y: Int, r: Int, m: Int, u: Int, v: Int, s: Int, n: Int) {
+  require m > 0, n > 0, x * m == u * n, y * m == v * n, r * m == s * n
+  claim (x * x + y * y < r * r) == (u * u + v * v < s * s)
+
+  prove (x * x + y * y - r * r) * (m * m) == (u * u + v * v - s * s) * (n * n)
+  prove m * m > 0 and n * n > 0
+}
