@@ -1,0 +1,103 @@
+// A routine's limits and paths, how changes alter them, and whether the outcome is safe.
+import json { Json }
+import sql { Row }
+import ./paths { Count, Mark, Path, Spot }
+import ./spacing { NearMiss, Spacing, are_too_close, keep_apart }
+import ./speed { Move, Speed, Tempo, is_move_of, is_too_fast, keeps_pace }
+
+pub data Limits is Json, Row { tempo: Tempo, min_spacing: Spacing, top_speed: Speed }
+
+// The paths are by their dancers' ids. A chart may be unsafe.
+pub data Chart { limits: Limits, paths: Map<Int, Path> = Map() }
+
+// ## Changes
+
+// Places a dancer on a count, or with no spot, removes that placement.
+pub data Change { dancer_id: Int, count: Count, spot: Spot? }
+
+pub spec fn Chart.places(self, dancer_id: Int, mark: Mark) -> Bool {
+  @paths.get(dancer_id) is some(path) and path.marks.has(mark)
+}
+
+// The last change to a dancer's count decides it, and a count with no change stays as it was.
+spec fn is_placed_after(before: Chart, changes: [Change], dancer_id: Int, mark: Mark) -> Bool {
+  change = changes.last() else return before.places(dancer_id, mark)
+  if change.dancer_id == dancer_id and change.count == mark.count {
+    return change.spot == some(Spot { x: mark.x, y: mark.y })
+  }
+
+  is_placed_after(before, changes[..changes.size - 1], dancer_id, mark)
+}
+
+// Returns the chart with all of these changes made, and no others.
+pub fn Chart.revised(self, changes: [Change]) -> Chart {
+  claim result.limits == @limits
+  claim every dancer_id: Int {
+    every mark: Mark {
+      result.places(dancer_id, mark) == is_placed_after(self, changes, dancer_id, mark)
+    }
+  }
+
+  var revised = copy self
+  for change in changes { revised.apply(change) }
+  revised
+}
+
+fn Chart.apply(edit self, change: Change) {
+  @paths.get_or_insert(change.dancer_id, Path()).set(change.count, change.spot)
+}
+
+// ## Safety
+
+pub spec fn Chart.is_safe(self) -> Bool {
+  every dancer, path in @paths {
+    keeps_pace(path, @limits.tempo, @limits.top_speed) and every other, other_path in @paths {
+      if dancer < other { keep_apart(path, other_path, @limits.min_spacing) }
+    }
+  }
+}
+
+pub type Hazard =
+  | too_fast(dancer: Int, move: Move)
+  | too_close(first: Int, second: Int, miss: NearMiss)
+
+// The dancers that it names do go too fast, or come too close, at the time that it names.
+spec fn Chart.has_hazard(self, hazard: Hazard) -> Bool {
+  match hazard {
+    :too_fast(dancer, move) => @paths.get(dancer) is some(path)
+      and is_move_of(move, path)
+      and is_too_fast(move.from, move.to, @limits.tempo, @limits.top_speed)
+    :too_close(first, second, miss) => first != second
+      and @paths.get(first) is some(a)
+      and @paths.get(second) is some(b)
+      and are_too_close(a, b, @limits.min_spacing, miss.at.time())
+  }
+}
+
+// Only `check` makes one, and a routine is only saved from one.
+pub type SafeChart { pub readonly chart: Chart }
+  claim @chart.is_safe()
+
+pub type Verdict = safe(SafeChart) | unsafe(Hazard)
+
+pub fn check(take chart: Chart) -> Verdict {
+  claim if result is :safe(safe) { identical(safe.chart, chart) }
+  claim if result is :unsafe(hazard) { chart.has_hazard(hazard) }
+
+  limits = chart.limits
+  for dancer, path in chart.paths {
+    if speed.find_sprint(path, limits.tempo, limits.top_speed) is some(move) {
+      return :unsafe(:too_fast(dancer, move))
+    }
+  }
+
+  for first, a in chart.paths {
+    for second, b in chart.paths {
+      if first < second and spacing.find_near_miss(a, b, limits.min_spacing) is some(miss) {
+        return :unsafe(:too_close(first, second, miss))
+      }
+    }
+  }
+
+  :safe(SafeChart { chart })
+}
