@@ -107,6 +107,19 @@ pub Members is row_ids.Table {
   fn column() -> row_ids.Column { Members.whole().ids_in("id") }
 }
 
+pub type Routines {}
+
+Routines is tables.OfTenant {
+  Tenant = Team
+  name = "routine"
+  tenant_column = "team_id"
+}
+
+pub Routines is row_ids.Table {
+  Key = Int
+  fn column() -> row_ids.Column { Routines.whole().ids_in("id") }
+}
+
 // ## What the admin may reach
 
 // Returns the new team's members, of whom there are none yet.
@@ -122,6 +135,10 @@ pub fn all_choreographers(admin: Staff<Text>) -> sql.Writable<Members, sql.Every
 
 pub fn Member.roster(self) -> sql.Rows<Members> { Members.readable(@team) }
 
+pub fn Member.routines(self) -> sql.Rows<Routines> { Routines.readable(@team) }
+
 // ## What a choreographer may reach
 
 pub fn Choreographer.roster(self) -> sql.Writable<Members> { Members.writable(@member.team) }
+
+pub fn Choreographer.routines(self) -> sql.Writable<Routines> { Routines.writable(@member.team) }

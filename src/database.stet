@@ -23,5 +23,19 @@ pub Migrations is db.Schema {
           unique (team_id, id))
         """,
     ),
+    db.step(
+      "create_routine",
+      """
+        create table routine (
+          id bigserial primary key,
+          team_id bigint not null references team,
+          name text not null,
+          tempo integer not null check (tempo > 0),
+          min_spacing integer not null check (min_spacing > 0),
+          top_speed integer not null check (top_speed > 0),
+          version bigint not null default 0,
+          unique (team_id, id))
+        """,
+    ),
   ]
 }

@@ -11,11 +11,13 @@ import server/http
 import ./access
 import ./database
 import ./members
+import ./routines
 import ./teams
 
 fn add_routes(edit router: http.Router<Text>) {
   teams.add_routes(edit router)
   members.add_routes(edit router)
+  routines.add_routes(edit router)
   router.health("/healthz", () => true)
 }
 

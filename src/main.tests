@@ -96,3 +96,33 @@ test "a team keeps a choreographer, even if two demote each other at once" {
     expect statuses.sorted() == [204, 403]
   })
 }
+
+// ## Routines
+
+fn limits(tempo: Int = 120, min_spacing: Int = 50, top_speed: Int = 300) -> Text {
+  json.object()
+    .put("tempo", tempo)
+    .put("min_spacing", min_spacing)
+    .put("top_speed", top_speed)
+    .finish()
+}
+
+fn post_routine(by: Person, name: Str, with_limits: Str = limits()) -> Reply {
+  by.client.post("/routines", json.object().put("name", name).raw("limits", with_limits).finish())
+}
+
+test "a choreographer adds a routine, which only their team sees" {
+  with_server(() => {
+    (Troupe { choreographer, captain, ann, .. }, rival) = (add_troupe(), add_team("Rockets"))
+    expect post_routine(captain, "Finale").status() == 403
+    for bad in [limits(tempo: 0), limits(min_spacing: -1), limits(top_speed: 10_001)] {
+      expect post_routine(choreographer, "Finale", bad).status() == 400
+    }
+
+    id = post_routine(choreographer, "Finale").int_at("id")
+    expect ann.client.get("/routines/{id}").json_at("limits") == limits()
+    expect ann.client.get("/routines").text_at("items.0.name") == "Finale"
+    expect rival.client.get("/routines/{id}").status() == 404
+    expect rival.client.get("/routines").int_at("items.size") == 0
+  })
+}
