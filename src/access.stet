@@ -50,7 +50,12 @@ data Seat is Row { id: Id<Members>, role: Role }
 // Anyone on a team.
 pub check Member { team: owned.TenantOf<Team>, pub readonly id: Id<Members>, role: Role }
 
+// A captain or a choreographer.
+pub check Lead { pub readonly member: Member }
+
 pub check Choreographer { pub readonly member: Member }
+
+pub fn Choreographer.lead(self) -> Lead { Lead { member: @member } }
 
 // In a change, this waits for the team's lock, and reads the caller's role once it has that.
 fn admit_member(edit tx: Tx, by: SignedIn<Text>, roles: [Role]) -> Member {
@@ -64,6 +69,13 @@ pub Member is verbs.Caller<Text> {
   checks = ["member"]
   fn admit(take by: SignedIn<Text>, _given: (), edit tx: Tx) -> Member {
     admit_member(edit tx, by, Role.all)
+  }
+}
+
+pub Lead is verbs.Caller<Text> {
+  checks = ["member", "not dancer"]
+  fn admit(take by: SignedIn<Text>, _given: (), edit tx: Tx) -> Lead {
+    Lead { member: admit_member(edit tx, by, [:captain, :choreographer]) }
   }
 }
 
@@ -120,6 +132,14 @@ pub Routines is row_ids.Table {
   fn column() -> row_ids.Column { Routines.whole().ids_in("id") }
 }
 
+pub type Positions {}
+
+Positions is tables.OfTenant {
+  Tenant = Team
+  name = "dancer_position"
+  tenant_column = "team_id"
+}
+
 // ## What the admin may reach
 
 // Returns the new team's members, of whom there are none yet.
@@ -137,8 +157,18 @@ pub fn Member.roster(self) -> sql.Rows<Members> { Members.readable(@team) }
 
 pub fn Member.routines(self) -> sql.Rows<Routines> { Routines.readable(@team) }
 
+pub fn Member.own_positions(self) -> sql.Rows<Positions> {
+  Positions.readable(@team).where("dancer_id = {@id}")
+}
+
+// ## What a captain or a choreographer may reach
+
+pub fn Lead.positions(self) -> sql.Rows<Positions> { Positions.readable(@member.team) }
+
 // ## What a choreographer may reach
 
 pub fn Choreographer.roster(self) -> sql.Writable<Members> { Members.writable(@member.team) }
 
 pub fn Choreographer.routines(self) -> sql.Writable<Routines> { Routines.writable(@member.team) }
+
+pub fn Choreographer.positions(self) -> sql.Writable<Positions> { Positions.writable(@member.team) }

@@ -37,5 +37,20 @@ pub Migrations is db.Schema {
           unique (team_id, id))
         """,
     ),
+    db.step(
+      "create_position",
+      """
+        create table dancer_position (
+          team_id bigint not null,
+          routine_id bigint not null,
+          dancer_id bigint not null,
+          count integer not null,
+          x integer not null,
+          y integer not null,
+          primary key (team_id, routine_id, dancer_id, count),
+          foreign key (team_id, routine_id) references routine (team_id, id),
+          foreign key (team_id, dancer_id) references member (team_id, id))
+        """,
+    ),
   ]
 }

@@ -10,7 +10,9 @@ import server/db { Db }
 import server/http
 import ./access
 import ./database
+import ./formations
 import ./members
+import ./refusals
 import ./routines
 import ./teams
 
@@ -18,6 +20,7 @@ fn add_routes(edit router: http.Router<Text>) {
   teams.add_routes(edit router)
   members.add_routes(edit router)
   routines.add_routes(edit router)
+  formations.add_routes(edit router)
   router.health("/healthz", () => true)
 }
 
@@ -50,7 +53,7 @@ fn main() {
         port,
         http_config,
         request => access.sign_in(request, admin_token),
-        http.json_errors,
+        refusals.respond,
         add_routes,
       )
     }

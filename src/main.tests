@@ -126,3 +126,106 @@ test "a choreographer adds a routine, which only their team sees" {
     expect rival.client.get("/routines").int_at("items.size") == 0
   })
 }
+
+// ## Placements
+
+fn at(dancer: Person, count: Int, x: Int, y: Int) -> Text {
+  spot = json.object().put("x", x).put("y", y)
+  json.object().put("dancer_id", dancer.id).put("count", count).object("spot", spot).finish()
+}
+
+fn removal(dancer: Person, count: Int) -> Text {
+  json.object().put("dancer_id", dancer.id).put("count", count).raw("spot", "null").finish()
+}
+
+fn with_changes(each_change: [Text]) -> Text {
+  json.object().raw("changes", "[{each_change.join(",")}]").finish()
+}
+
+fn place(by: Person, routine: Int, each_change: [Text]) -> Reply {
+  by.client.post("/routines/{routine}/placements", with_changes(each_change))
+}
+
+// Ann and Bo start four meters apart.
+fn add_duet(troupe: Troupe, name: Str = "Duet") -> Int {
+  id = post_routine(troupe.choreographer, name).int_at("id")
+  opening = [at(troupe.ann, 0, -200, 0), at(troupe.bo, 0, 200, 0)]
+  expect place(troupe.choreographer, id, opening).status() == 200
+  id
+}
+
+fn chart(troupe: Troupe, routine: Int) -> Text {
+  troupe.choreographer.client.get("/routines/{routine}/chart").body
+}
+
+fn own_path(dancer: Person, routine: Int) -> Text {
+  dancer.client.get("/routines/{routine}/my-path").json_at("placements")
+}
+
+test "a choreographer places dancers, who each read only their own path" {
+  with_server(() => {
+    troupe = add_troupe()
+    (Troupe { choreographer, captain, ann, bo }, id) = (troupe, add_duet(troupe))
+    moves = [at(ann, 16, 0, 300), at(ann, 8, -200, 300), removal(ann, 0)]
+    expect place(captain, id, moves).status() == 403 and place(ann, id, moves).status() == 403
+    expect place(choreographer, id, moves).int_at("version") == 2
+
+    expect own_path(ann, id) == `[{"count":8,"x":-200,"y":300},{"count":16,"x":0,"y":300}]`
+    expect own_path(bo, id) == `[{"count":0,"x":200,"y":0}]`
+    expect own_path(captain, id) == "[]"
+    expect ann.client.get("/routines/{id}/chart").status() == 403
+
+    whole = captain.client.get("/routines/{id}/chart")
+    expect whole.int_at("paths.size") == 2 and whole.text_at("paths.1.dancer.name") == "Comets Bo"
+    expect whole.json_at("paths.0.placements") == own_path(ann, id)
+
+    expect place(choreographer, id, [removal(bo, 0)]).status() == 200
+    expect captain.client.get("/routines/{id}/chart").int_at("paths.size") == 1
+  })
+}
+
+test "a rejection names the dancers and the moment, and changes nothing" {
+  with_server(() => {
+    troupe = add_troupe()
+    (Troupe { choreographer, captain, ann, bo }, id) = (troupe, add_duet(troupe))
+    before = chart(troupe, id)
+
+    swap =
+      place(choreographer, id, [at(captain, 0, 0, 900), at(ann, 5, 200, 0), at(bo, 5, -200, 60)])
+    expect swap.status() == 409 and swap.text_at("code") == "too_close"
+    expect swap.text_at("error")
+      == "Comets Ann and Comets Bo would be closer than 50 cm at count 2.486."
+    expect swap.int_at("dancers.0.id") == ann.id and swap.int_at("dancers.1.id") == bo.id
+    expect swap.json_at("count") == "2.486" and swap.json_at("distance") == "29.916"
+
+    dash = place(choreographer, id, [at(bo, 4, 200, 0), at(bo, 6, 200, 400)])
+    expect dash.status() == 409 and dash.text_at("code") == "too_fast"
+    expect dash.text_at("error")
+      == "Comets Bo would go faster than 300 cm/s from count 4 to count 6."
+    expect dash.json_at("dancers") == `[{"id":4,"name":"Comets Bo"}]`
+    expect dash.int_at("count") == 4 and dash.int_at("until_count") == 6
+    expect dash.int_at("speed") == 400
+    expect chart(troupe, id) == before
+  })
+}
+
+test "a change that makes no sense is refused, with its field" {
+  with_server(() => {
+    (troupe, rival) = (add_troupe(), add_team("Rockets"))
+    (Troupe { choreographer, ann, .. }, id) = (troupe, add_duet(troupe))
+    for (field, bad) in [
+      ("dancer_id", at(rival, 0, 0, 900)),
+      ("count", at(ann, 8, 0, 900)),
+      ("count", at(ann, -1, 0, 900)),
+      ("count", removal(ann, 4)),
+      ("spot.x", at(ann, 4, 10_001, 0)),
+      ("spot", json.object().put("dancer_id", ann.id).put("count", 0).finish()),
+    ] {
+      refused = place(choreographer, id, [at(ann, 8, -200, 100), bad])
+      expect refused.status() == 400 and refused.text_at("field") == "changes[1].{field}"
+    }
+
+    expect place(choreographer, id, []).status() == 400
+    expect own_path(ann, id) == `[{"count":0,"x":-200,"y":0}]`
+  })
+}

@@ -25,6 +25,16 @@ pub type Paging = owned.Wanted<100>
 
 pub data NewMember is Json { name: Name, role: Role }
 pub data Profile is Json, Row { id: Id<Members>, name: Text, role: Role }
+pub data Named is Json, Row { id: Id<Members>, name: Text }
+
+// The id has to be a member's, as one from a chart or a revision is.
+pub fn named(caller: Member, edit tx: Tx, id: Int) -> Named {
+  row.required(tx.find<Named>(caller.roster(), id))
+}
+
+pub fn all_named(caller: Member, edit tx: Tx, ids: [Int]) -> List<Named> {
+  tx.all<Named>("select id, name from {caller.roster()} where id = any({ids}) order by id")
+}
 
 fn show_me(caller: Member, edit tx: Tx) -> Profile {
   row.required(tx.find<Profile>(caller.roster(), caller.id))

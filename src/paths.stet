@@ -9,7 +9,7 @@ pub type Count = Int where 0 <= it <= last_count
 // Centimeters from the middle of the floor.
 pub type Coordinate = Int where -10_000 <= it <= 10_000
 
-pub data Spot { x: Coordinate, y: Coordinate }
+pub data Spot is Json { x: Coordinate, y: Coordinate }
 
 // A placement: where the dancer is on one count.
 pub data Mark is Json, Row { count: Count, x: Coordinate, y: Coordinate }

@@ -1,0 +1,46 @@
+// Reads the changes that a request asks for.
+import error
+import json { Json }
+import server/db { Tx }
+import ./access { Member }
+import ./book
+import ./charts { Change, Chart }
+import ./paths { Count, Spot }
+
+// The spot has to be sent, and is null for a removal. So forgetting it can't remove a placement.
+pub data SentChange is Json { dancer_id: Int, count: Count, spot: Spot?? }
+
+pub type SentChanges = List<SentChange> where 1 <= it.size <= book.max_placements
+
+// Fails unless each is for one of the team's members, and for a count that no other is for, and
+// removes only a placement that the chart has.
+pub fn read_for(caller: Member, edit tx: Tx, sent: SentChanges, chart: Chart) -> List<Change> {
+  ids = sent.map(change => change.dancer_id)
+  on_team = Set.of(tx.all<Int>("select id from {caller.roster()} where id = any({ids})"))
+
+  var changes = List<Change>(), seen = Set<(Int, Int)>()
+  for index, change in sent {
+    SentChange { dancer_id, count, spot: sent_spot } = change
+    spot = sent_spot else fail invalid(index, "spot", "A change needs a spot, or null.")
+    if not on_team.has(dancer_id) {
+      fail invalid(index, "dancer_id", "That dancer isn't on the team.")
+    }
+
+    if seen.has((dancer_id, count)) {
+      fail invalid(index, "count", "An earlier change is for the same dancer and count.")
+    }
+
+    if spot is none and not (chart.paths.get(dancer_id) is some(path) and path.has_mark(count)) {
+      fail invalid(index, "count", "That dancer has no placement there to remove.")
+    }
+
+    seen.add((dancer_id, count))
+    changes.push(Change { dancer_id, count, spot })
+  }
+
+  changes
+}
+
+fn invalid(index: Int, field: Str, take reason: error.Sentence) -> error.Error {
+  error.with_field(error.bad_request(reason), "changes[{index}].{field}")
+}

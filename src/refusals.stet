@@ -1,0 +1,68 @@
+// What a caller is told when their change would be unsafe.
+import error
+import json { Json }
+import server/db { Tx }
+import server/http
+import ./access { Member }
+import ./charts { Hazard, Limits }
+import ./members { Named }
+
+// A collision has a count and a distance. A sprint lasts from count to until_count, at a speed.
+data Refusal is Json {
+  error: Text,
+  code: Text,
+  dancers: List<Named>,
+  count: F64,
+  until_count: Int? = none,
+  distance: F64? = none,
+  speed: F64? = none,
+}
+
+const attachment: Str = "refusal"
+
+// The names go in an attachment, which keeps them out of the log.
+pub fn of_hazard(caller: Member, edit tx: Tx, hazard: Hazard, limits: Limits) -> error.Error {
+  refusal = describe(caller, edit tx, hazard, limits)
+  error.with_attachment(error.conflict("unsafe"), attachment, json.encode(refusal).into_bytes())
+}
+
+fn describe(caller: Member, edit tx: Tx, hazard: Hazard, limits: Limits) -> Refusal {
+  match hazard {
+    :too_fast(dancer_id, move) => {
+      dancer = members.named(caller, edit tx, dancer_id)
+      Refusal {
+        error: "{dancer.name} would go faster than {limits.top_speed} cm/s "
+          + "from count {move.from.count} to count {move.to.count}.",
+        code: "too_fast",
+        dancers: [dancer],
+        count: F64(move.from.count),
+        until_count: move.to.count,
+        speed: to_thousandths(move.speed(limits.tempo)),
+      }
+    }
+    :too_close(first_id, second_id, miss) => {
+      first = members.named(caller, edit tx, first_id)
+      second = members.named(caller, edit tx, second_id)
+      count = to_thousandths(miss.at.count())
+      Refusal {
+        error: "{first.name} and {second.name} would be closer than {limits.min_spacing} cm "
+          + "at count {count}.",
+        code: "too_close",
+        dancers: [first, second],
+        count,
+        distance: to_thousandths(miss.distance),
+      }
+    }
+  }
+}
+
+fn to_thousandths(n: F64) -> F64 { (n * 1000.0).round() / 1000.0 }
+
+// Makes the response for every failure.
+pub fn respond(request: http.Request, e: error.Error) -> http.Response {
+  for (name, body) in e.attachments() {
+    if name == attachment { return http.json(e.status, body.utf8_lossy()) }
+  }
+
+  http.json_errors(request, e)
+}
