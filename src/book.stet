@@ -5,7 +5,7 @@ import server/db { Tx }
 import server/http
 import server/row_ids { Id }
 import ./access { Choreographer, Lead, Routines }
-import ./charts { Change, Chart, SafeChart }
+import ./charts { Change, Chart, Limits, SafeChart }
 import ./paths { Mark, Spot }
 import ./refusals
 import ./routines { Routine }
@@ -49,16 +49,17 @@ pub fn require_safe(caller: Lead, edit tx: Tx, take chart: Chart) -> SafeChart {
   }
 }
 
-// Makes all of the changes to `current`, which is the routine's chart as this transaction loaded
-// it, or fails if that would be unsafe.
+// Gives the routine these limits and makes all of these changes, or fails if that would be unsafe.
+// `current` is its chart, as this transaction loaded it.
 pub fn revise(
   caller: Choreographer,
   edit tx: Tx,
   routine: Routine,
   current: Chart,
+  limits: Limits,
   changes: [Change],
 ) -> Routine {
-  safe = require_safe(caller.lead(), edit tx, current.revised(changes))
+  safe = require_safe(caller.lead(), edit tx, Chart { ..current.revised(changes), limits })
   save(caller, edit tx, routine, current, safe)
 }
 

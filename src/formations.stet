@@ -7,6 +7,7 @@ import server/verbs { Verbs }
 import ./access { Choreographer, Lead, Member, Routines }
 import ./book
 import ./changes { SentChanges }
+import ./charts { Limits }
 import ./members { Named }
 import ./paths { Mark }
 import ./routines { Routine }
@@ -14,7 +15,10 @@ import ./routines { Routine }
 pub fn add_routes(edit router: http.Router<Text>) {
   router.query("GET /routines/:id/my-path", show_own_path)
   router.query("GET /routines/:id/chart", show_chart)
-  router.with(book.checking, group => { group.change("POST /routines/:id/placements", place) })
+  router.with(book.checking, group => {
+    group.change("POST /routines/:id/placements", place)
+    group.change("PATCH /routines/:id/limits", set_limits)
+  })
 }
 
 data OwnPath is Json { routine: Routine, placements: List<Mark> }
@@ -50,5 +54,16 @@ fn place(caller: Choreographer, edit tx: Tx, id: Id<Routines>, sent: Placements)
   routine = routines.find(caller.member, edit tx, id)
   current = book.load(caller.lead(), edit tx, routine)
   wanted = changes.read_for(caller.member, edit tx, sent.changes, current)
-  book.revise(caller, edit tx, routine, current, wanted)
+  book.revise(caller, edit tx, routine, current, routine.limits, wanted)
+}
+
+fn set_limits(
+  caller: Choreographer,
+  edit tx: Tx,
+  id: Id<Routines>,
+  patch: http.Patch<Limits>,
+) -> Routine {
+  routine = routines.find(caller.member, edit tx, id)
+  current = book.load(caller.lead(), edit tx, routine)
+  book.revise(caller, edit tx, routine, current, patch.applied_to(routine.limits), [])
 }

@@ -209,6 +209,25 @@ test "a rejection names the dancers and the moment, and changes nothing" {
   })
 }
 
+test "new limits are refused if the routine as it stands would break them" {
+  with_server(() => {
+    troupe = add_troupe()
+    (Troupe { choreographer, captain, ann, .. }, id) = (troupe, add_duet(troupe))
+    expect place(choreographer, id, [at(ann, 4, -200, 400)]).status() == 200  // 200 cm/s
+
+    path = "/routines/{id}/limits"
+    expect captain.client.patch(path, `{"tempo":100}`).status() == 403
+    expect choreographer.client.patch(path, `{"tempo":0}`).status() == 400
+    expect choreographer.client.patch(path, `{"tempo":181}`).text_at("code") == "too_fast"
+    expect choreographer.client.patch(path, `{"top_speed":199}`).text_at("code") == "too_fast"
+    expect choreographer.client.patch(path, `{"min_spacing":401}`).text_at("code") == "too_close"
+    expect ann.client.get("/routines/{id}").json_at("limits") == limits()
+
+    expect choreographer.client.patch(path, `{"tempo":180,"min_spacing":400}`).status() == 200
+    expect ann.client.get("/routines/{id}").json_at("limits") == limits(180, 400)
+  })
+}
+
 test "a change that makes no sense is refused, with its field" {
   with_server(() => {
     (troupe, rival) = (add_troupe(), add_team("Rockets"))
