@@ -53,8 +53,10 @@ pub check Member { team: owned.TenantOf<Team>, pub readonly id: Id<Members>, rol
 // A captain or a choreographer.
 pub check Lead { pub readonly member: Member }
 
+pub check Captain { pub readonly member: Member }
 pub check Choreographer { pub readonly member: Member }
 
+pub fn Captain.lead(self) -> Lead { Lead { member: @member } }
 pub fn Choreographer.lead(self) -> Lead { Lead { member: @member } }
 
 // In a change, this waits for the team's lock, and reads the caller's role once it has that.
@@ -76,6 +78,13 @@ pub Lead is verbs.Caller<Text> {
   checks = ["member", "not dancer"]
   fn admit(take by: SignedIn<Text>, _given: (), edit tx: Tx) -> Lead {
     Lead { member: admit_member(edit tx, by, [:captain, :choreographer]) }
+  }
+}
+
+pub Captain is verbs.Caller<Text> {
+  checks = ["member", "not dancer", "not choreographer"]
+  fn admit(take by: SignedIn<Text>, _given: (), edit tx: Tx) -> Captain {
+    Captain { member: admit_member(edit tx, by, [:captain]) }
   }
 }
 
@@ -140,6 +149,19 @@ Positions is tables.OfTenant {
   tenant_column = "team_id"
 }
 
+pub type Revisions {}
+
+Revisions is tables.OfTenant {
+  Tenant = Team
+  name = "revision"
+  tenant_column = "team_id"
+}
+
+pub Revisions is row_ids.Table {
+  Key = Int
+  fn column() -> row_ids.Column { Revisions.whole().ids_in("id") }
+}
+
 // ## What the admin may reach
 
 // Returns the new team's members, of whom there are none yet.
@@ -164,6 +186,14 @@ pub fn Member.own_positions(self) -> sql.Rows<Positions> {
 // ## What a captain or a choreographer may reach
 
 pub fn Lead.positions(self) -> sql.Rows<Positions> { Positions.readable(@member.team) }
+
+pub fn Lead.revisions(self) -> sql.Rows<Revisions> { Revisions.readable(@member.team) }
+
+// ## What a captain may reach
+
+pub fn Captain.own_revisions(self) -> sql.Writable<Revisions> {
+  Revisions.writable(@member.team).restrict_to("proposed_by = {@member.id}")
+}
 
 // ## What a choreographer may reach
 

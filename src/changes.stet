@@ -1,4 +1,4 @@
-// Reads the changes that a request asks for.
+// Changes to a chart, as a request sends them and as a row stores them.
 import error
 import json { Json }
 import server/db { Tx }
@@ -6,6 +6,14 @@ import ./access { Member }
 import ./book
 import ./charts { Change, Chart }
 import ./paths { Count, Spot }
+
+// They're one value in one column, so a list of them is only ever read or written whole.
+pub type ChangeList = distinct List<Change>
+pub ChangeList is Json { is_saved = true }
+
+pub type StoredChanges = json.AsText<ChangeList>
+
+pub fn to_store(changes: [Change]) -> StoredChanges { json.AsText(ChangeList(copy changes)) }
 
 // The spot has to be sent, and is null for a removal. So forgetting it can't remove a placement.
 pub data SentChange is Json { dancer_id: Int, count: Count, spot: Spot?? }

@@ -14,6 +14,7 @@ pub data Chart { limits: Limits, paths: Map<Int, Path> = Map() }
 
 // Places a dancer on a count, or with no spot, removes that placement.
 pub data Change { dancer_id: Int, count: Count, spot: Spot? }
+pub Change is Json { writes_null = true }
 
 pub spec fn Chart.places(self, dancer_id: Int, mark: Mark) -> Bool {
   @paths.get(dancer_id) is some(path) and path.marks.has(mark)

@@ -52,5 +52,24 @@ pub Migrations is db.Schema {
           foreign key (team_id, dancer_id) references member (team_id, id))
         """,
     ),
+    db.step(
+      "create_revision",
+      """
+        create table revision (
+          id bigserial primary key,
+          team_id bigint not null,
+          routine_id bigint not null,
+          note text not null,
+          changes jsonb not null,
+          status text not null default 'pending'
+            check (status in ('pending', 'approved', 'declined', 'withdrawn')),
+          proposed_by bigint not null,
+          proposed_at timestamptz not null default now(),
+          unique (team_id, id),
+          foreign key (team_id, routine_id) references routine (team_id, id),
+          foreign key (team_id, proposed_by) references member (team_id, id));
+        create index revision_by_routine on revision (team_id, routine_id, id)
+        """,
+    ),
   ]
 }

@@ -13,6 +13,7 @@ import ./database
 import ./formations
 import ./members
 import ./refusals
+import ./revisions
 import ./routines
 import ./teams
 
@@ -21,6 +22,7 @@ fn add_routes(edit router: http.Router<Text>) {
   members.add_routes(edit router)
   routines.add_routes(edit router)
   formations.add_routes(edit router)
+  revisions.add_routes(edit router)
   router.health("/healthz", () => true)
 }
 

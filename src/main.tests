@@ -248,3 +248,45 @@ test "a change that makes no sense is refused, with its field" {
     expect own_path(ann, id) == `[{"count":0,"x":-200,"y":0}]`
   })
 }
+
+// ## Revisions
+
+fn propose(by: Person, routine: Int, each_change: [Text]) -> Reply {
+  by.client.post("/routines/{routine}/revisions", with_changes(each_change))
+}
+
+test "a captain's proposal is kept, and moves nobody" {
+  with_server(() => {
+    troupe = add_troupe()
+    (Troupe { choreographer, captain, ann, bo }, id) = (troupe, add_duet(troupe))
+    (before, moves) = (chart(troupe, id), [at(ann, 8, 0, 0), removal(bo, 0)])
+    expect propose(ann, id, moves).status() == 403
+    expect propose(choreographer, id, moves).status() == 403
+
+    revision = propose(captain, id, moves).int_at("id")
+    shown = choreographer.client.get("/revisions/{revision}")
+    expect shown.json_at("changes") == "[{moves.join(",")}]"
+    expect shown.text_at("revision.status") == "pending"
+    expect shown.int_at("revision.proposed_by") == captain.id
+    expect ann.client.get("/revisions/{revision}").status() == 403
+    expect chart(troupe, id) == before
+
+    list = "/routines/{id}/revisions"
+    expect captain.client.get("{list}?status=pending").int_at("items.0.id") == revision
+    expect captain.client.get("{list}?status=approved").int_at("items.size") == 0
+    expect captain.client.get("/routines/{add_duet(troupe)}/revisions").int_at("items.size") == 0
+  })
+}
+
+test "an unsafe proposal is rejected, and isn't kept" {
+  with_server(() => {
+    troupe = add_troupe()
+    (Troupe { captain, ann, bo, .. }, id) = (troupe, add_duet(troupe))
+    through_bo = propose(captain, id, [at(ann, 7, 600, 0)])
+    expect through_bo.status() == 409 and through_bo.json_at("count") == "3.5"
+    expect through_bo.int_at("dancers.0.id") == ann.id
+      and through_bo.int_at("dancers.1.id") == bo.id
+    expect propose(captain, id, [at(ann, 1, -200, 151)]).text_at("code") == "too_fast"
+    expect captain.client.get("/routines/{id}/revisions").int_at("items.size") == 0
+  })
+}

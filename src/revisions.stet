@@ -1,0 +1,74 @@
+// Captains propose revisions, for a choreographer to decide on.
+import error
+import json { Json }
+import sql { Row }
+import server/db { Page, Tx }
+import server/http { Created }
+import server/row
+import server/row_ids { Id }
+import server/verbs { Verbs }
+import ./access { Captain, Lead, Members, Revisions, Routines }
+import ./book
+import ./changes { SentChanges, StoredChanges }
+import ./members { Paging }
+import ./routines
+
+pub fn add_routes(edit router: http.Router<Text>) {
+  router.query("GET /routines/:id/revisions", list_revisions)
+  router.query("GET /revisions/:id", show_revision)
+  router.with(book.checking, group => { group.change("POST /routines/:id/revisions", propose) })
+}
+
+pub type Status = pending | approved | declined | withdrawn
+pub Status is Json
+pub Status is Row
+
+data Revision is Json, Row {
+  id: Id<Revisions>,
+  routine_id: Id<Routines>,
+  note: Text,
+  status: Status,
+  proposed_by: Id<Members>,
+  proposed_at: Moment,
+}
+
+// All but its changes, which can be large.
+const columns: Sql = "id, routine_id, note, status, proposed_by, proposed_at"
+
+type Note = Text where it.char_count() <= 1_000
+data Proposal is Json { note: Note = "", changes: SentChanges }
+
+// One that's unsafe in the routine as it stands isn't kept. Other pending ones don't count.
+fn propose(caller: Captain, edit tx: Tx, id: Id<Routines>, sent: Proposal) -> Created<Revision> {
+  routine = routines.find(caller.member, edit tx, id)
+  current = book.load(caller.lead(), edit tx, routine)
+  wanted = changes.read_for(caller.member, edit tx, sent.changes, current)
+  _ = book.require_safe(caller.lead(), edit tx, current.revised(wanted))
+
+  Created(row.required(tx.execute_one<Revision>("""
+    insert into {caller.own_revisions()} (routine_id, note, changes, proposed_by)
+    values ({id}, {sent.note}, {changes.to_store(wanted)}, {caller.member.id})
+    returning {columns}
+    """)))
+}
+
+data Filter is http.Query { status: Status? = none }
+
+fn list_revisions(
+  caller: Lead,
+  edit tx: Tx,
+  id: Id<Routines>,
+  filter: Filter,
+  paging: Paging,
+) -> Page<Revision> {
+  routine = routines.find(caller.member, edit tx, id)
+  var rows = caller.revisions().where("routine_id = {routine.id}")
+  if filter.status is some(status) { rows = rows.where("status = {status}") }
+  tx.page<Revision>(rows, "id", paging.page())
+}
+
+data WholeRevision is Json, Row { revision: Revision, changes: StoredChanges }
+
+fn show_revision(caller: Lead, edit tx: Tx, id: Id<Revisions>) -> WholeRevision {
+  error.found(tx.find<WholeRevision>(caller.revisions(), id))
+}
