@@ -202,3 +202,5 @@ pub fn Choreographer.roster(self) -> sql.Writable<Members> { Members.writable(@m
 pub fn Choreographer.routines(self) -> sql.Writable<Routines> { Routines.writable(@member.team) }
 
 pub fn Choreographer.positions(self) -> sql.Writable<Positions> { Positions.writable(@member.team) }
+
+pub fn Choreographer.revisions(self) -> sql.Writable<Revisions> { Revisions.writable(@member.team) }

@@ -1,5 +1,6 @@
 // The tables. The tests check every statement in the program against them.
 import server/db
+import server/db_rules
 import server/idempotency_sql
 
 pub type Migrations {}
@@ -70,6 +71,23 @@ pub Migrations is db.Schema {
           foreign key (team_id, proposed_by) references member (team_id, id));
         create index revision_by_routine on revision (team_id, routine_id, id)
         """,
+    ),
+    db.step(
+      "decide_revisions",
+      """
+        alter table revision
+          add decided_by bigint,
+          add decided_at timestamptz,
+          add foreign key (team_id, decided_by) references member (team_id, id),
+          add constraint decided_by_someone check ((status = 'pending') = (decided_by is null))
+        """,
+    ),
+
+    // What's approved is what was proposed, and a decision is final.
+    db_rules.on_update(
+      "revision_is_decided_once",
+      "revision",
+      "old.status = 'pending' and new.changes = old.changes",
     ),
   ]
 }

@@ -290,3 +290,118 @@ test "an unsafe proposal is rejected, and isn't kept" {
     expect captain.client.get("/routines/{id}/revisions").int_at("items.size") == 0
   })
 }
+
+// ## Decisions
+
+fn decide(by: Person, revision: Int, verb: Str) -> Reply {
+  by.client.post("/revisions/{revision}/{verb}", "")
+}
+
+fn status_of(troupe: Troupe, revision: Int) -> Text {
+  troupe.captain.client.get("/revisions/{revision}").text_at("revision.status")
+}
+
+test "only a choreographer's approval applies a revision, and only once" {
+  with_server(() => {
+    troupe = add_troupe()
+    (Troupe { choreographer, captain, ann, bo }, id) = (troupe, add_duet(troupe))
+    revision = propose(captain, id, [at(ann, 8, 0, 0), removal(bo, 0)]).int_at("id")
+    expect decide(captain, revision, "approve").status() == 403
+    expect decide(choreographer, revision, "approve").int_at("decided_by") == choreographer.id
+    expect own_path(ann, id) == `[{"count":0,"x":-200,"y":0},{"count":8,"x":0,"y":0}]`
+    expect own_path(bo, id) == "[]" and status_of(troupe, revision) == "approved"
+
+    expect decide(choreographer, revision, "approve").text_at("code") == "not_pending"
+    expect decide(choreographer, revision, "decline").text_at("code") == "not_pending"
+    expect decide(captain, revision, "withdraw").text_at("code") == "not_pending"
+    expect ann.client.get("/routines/{id}").int_at("version") == 2
+  })
+}
+
+test "a declined or withdrawn revision can't be approved" {
+  with_server(() => {
+    troupe = add_troupe()
+    (Troupe { choreographer, captain, ann, .. }, id) = (troupe, add_duet(troupe))
+    (before, other) = (chart(troupe, id), add_member(choreographer, "Other", "captain"))
+    first = propose(captain, id, [at(ann, 8, 0, 0)]).int_at("id")
+    second = propose(captain, id, [at(ann, 8, 0, 100)]).int_at("id")
+    expect decide(captain, first, "decline").status() == 403
+    expect decide(choreographer, first, "decline").text_at("status") == "declined"
+    expect decide(other, second, "withdraw").status() == 403
+    expect decide(captain, second, "withdraw").text_at("status") == "withdrawn"
+
+    for revision in [first, second] {
+      expect decide(choreographer, revision, "approve").text_at("code") == "not_pending"
+    }
+
+    expect chart(troupe, id) == before
+  })
+}
+
+// Each sends one dancer to the middle of the floor.
+fn propose_rivals(troupe: Troupe, routine: Int) -> List<Int> {
+  [troupe.ann, troupe.bo].map(dancer => {
+    propose(troupe.captain, routine, [at(dancer, 8, 0, 0)]).int_at("id")
+  })
+}
+
+test "approval rechecks against the routine as it is now" {
+  with_server(() => {
+    troupe = add_troupe()
+    (Troupe { choreographer, ann, .. }, id) = (troupe, add_duet(troupe))
+    rivals = propose_rivals(troupe, id)
+    expect decide(choreographer, rivals[0], "approve").status() == 200
+
+    before = chart(troupe, id)
+    refused = decide(choreographer, rivals[1], "approve")
+    expect refused.text_at("error")
+      == "Comets Ann and Comets Bo would be closer than 50 cm at count 8."
+    expect chart(troupe, id) == before and status_of(troupe, rivals[1]) == "pending"
+
+    // Ann is out of the way, but now Bo's move is too fast.
+    expect place(choreographer, id, [removal(ann, 8)]).status() == 200
+    expect choreographer.client.patch("/routines/{id}/limits", `{"top_speed":49}`).status() == 200
+    expect decide(choreographer, rivals[1], "approve").text_at("code") == "too_fast"
+    expect choreographer.client.patch("/routines/{id}/limits", `{"top_speed":50}`).status() == 200
+    expect decide(choreographer, rivals[1], "approve").status() == 200
+  })
+}
+
+test "of changes that would collide and arrive together, only one is made" {
+  with_server(() => {
+    troupe = add_troupe()
+    (Troupe { choreographer, captain, .. }, id) = (troupe, add_duet(troupe))
+    (rivals, second) =
+      (propose_rivals(troupe, id), add_member(choreographer, "Two", "choreographer"))
+    statuses = simulate(only: [], () => tasks.map_index(4, i => match i {
+      0 => decide(choreographer, rivals[0], "approve").status()
+      1 => decide(second, rivals[0], "approve").status()
+      2 => decide(second, rivals[1], "approve").status()
+      else => place(choreographer, id, [at(captain, 8, 0, 0)]).status()
+    }))
+
+    expect statuses.sorted() == [200, 409, 409, 409]
+    expect test_db.rows("select count(*) from dancer_position where count = 8") == [["1"]]
+  })
+}
+
+// This runs many times, with a different crash, outage or lost reply inside `simulate` each time.
+test "a revision is applied whole or not at all, whatever fails" {
+  set_time_limit(5m)
+  with_server(() => {
+    troupe = add_troupe()
+    (Troupe { choreographer, captain, ann, bo }, id) = (troupe, add_duet(troupe))
+    revision =
+      propose(captain, id, [at(ann, 8, 0, 0), removal(bo, 0), at(bo, 4, 300, 0)]).int_at("id")
+    reply = simulate(() => decide(choreographer, revision, "approve"))
+
+    is_approved = status_of(troupe, revision) == "approved"
+    if reply.end is :status(200) { expect is_approved }
+    expect (own_path(ann, id), own_path(bo, id))
+      == if is_approved {
+        (`[{"count":0,"x":-200,"y":0},{"count":8,"x":0,"y":0}]`, `[{"count":4,"x":300,"y":0}]`)
+      } else {
+        (`[{"count":0,"x":-200,"y":0}]`, `[{"count":0,"x":200,"y":0}]`)
+      }
+  })
+}

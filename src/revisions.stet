@@ -7,7 +7,7 @@ import server/http { Created }
 import server/row
 import server/row_ids { Id }
 import server/verbs { Verbs }
-import ./access { Captain, Lead, Members, Revisions, Routines }
+import ./access { Captain, Choreographer, Lead, Member, Members, Revisions, Routines }
 import ./book
 import ./changes { SentChanges, StoredChanges }
 import ./members { Paging }
@@ -16,7 +16,12 @@ import ./routines
 pub fn add_routes(edit router: http.Router<Text>) {
   router.query("GET /routines/:id/revisions", list_revisions)
   router.query("GET /revisions/:id", show_revision)
-  router.with(book.checking, group => { group.change("POST /routines/:id/revisions", propose) })
+  router.change("POST /revisions/:id/decline", decline)
+  router.change("POST /revisions/:id/withdraw", withdraw)
+  router.with(book.checking, group => {
+    group.change("POST /routines/:id/revisions", propose)
+    group.change("POST /revisions/:id/approve", approve)
+  })
 }
 
 pub type Status = pending | approved | declined | withdrawn
@@ -30,10 +35,13 @@ data Revision is Json, Row {
   status: Status,
   proposed_by: Id<Members>,
   proposed_at: Moment,
+  decided_by: Id<Members>?,
+  decided_at: Moment?,
 }
 
 // All but its changes, which can be large.
-const columns: Sql = "id, routine_id, note, status, proposed_by, proposed_at"
+const columns: Sql =
+  "id, routine_id, note, status, proposed_by, proposed_at, decided_by, decided_at"
 
 type Note = Text where it.char_count() <= 1_000
 data Proposal is Json { note: Note = "", changes: SentChanges }
@@ -71,4 +79,49 @@ data WholeRevision is Json, Row { revision: Revision, changes: StoredChanges }
 
 fn show_revision(caller: Lead, edit tx: Tx, id: Id<Revisions>) -> WholeRevision {
   error.found(tx.find<WholeRevision>(caller.revisions(), id))
+}
+
+// ## Decisions
+
+fn find_pending(caller: Lead, edit tx: Tx, id: Id<Revisions>) -> WholeRevision {
+  found = show_revision(caller, edit tx, id)
+  if found.revision.status is not :pending {
+    fail error.conflict("That revision is no longer pending.", code: "not_pending")
+  }
+
+  found
+}
+
+fn decide(
+  by: Member,
+  edit tx: Tx,
+  rows: sql.Writable<Revisions>,
+  id: Id<Revisions>,
+  status: Status,
+) -> Revision {
+  row.required(tx.execute_one<Revision>("""
+    update {rows} set status = {status}, decided_by = {by.id}, decided_at = now()
+    where id = {id} returning {columns}
+    """))
+}
+
+// The routine may have changed since the proposal, so it's checked again. If that fails, the
+// revision stays pending.
+fn approve(caller: Choreographer, edit tx: Tx, id: Id<Revisions>) -> Revision {
+  pending = find_pending(caller.lead(), edit tx, id)
+  routine = routines.find(caller.member, edit tx, pending.revision.routine_id)
+  current = book.load(caller.lead(), edit tx, routine)
+  _ = book.revise(caller, edit tx, routine, current, routine.limits, pending.changes.value.value)
+  decide(caller.member, edit tx, caller.revisions(), id, :approved)
+}
+
+fn decline(caller: Choreographer, edit tx: Tx, id: Id<Revisions>) -> Revision {
+  _ = find_pending(caller.lead(), edit tx, id)
+  decide(caller.member, edit tx, caller.revisions(), id, :declined)
+}
+
+fn withdraw(caller: Captain, edit tx: Tx, id: Id<Revisions>) -> Revision {
+  pending = find_pending(caller.lead(), edit tx, id)
+  if pending.revision.proposed_by != caller.member.id { fail error.forbidden() }
+  decide(caller.member, edit tx, caller.own_revisions(), id, :withdrawn)
 }
