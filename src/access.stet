@@ -162,6 +162,15 @@ pub Revisions is row_ids.Table {
   fn column() -> row_ids.Column { Revisions.whole().ids_in("id") }
 }
 
+pub type Versions {}
+
+Versions is tables.OfTenant {
+  Tenant = Team
+  name = "routine_version"
+  tenant_column = "team_id"
+  mentions = ["revision_id"]
+}
+
 // ## What the admin may reach
 
 // Returns the new team's members, of whom there are none yet.
@@ -188,6 +197,7 @@ pub fn Member.own_positions(self) -> sql.Rows<Positions> {
 pub fn Lead.positions(self) -> sql.Rows<Positions> { Positions.readable(@member.team) }
 
 pub fn Lead.revisions(self) -> sql.Rows<Revisions> { Revisions.readable(@member.team) }
+pub fn Lead.versions(self) -> sql.Rows<Versions> { Versions.readable(@member.team) }
 
 // ## What a captain may reach
 
@@ -204,3 +214,5 @@ pub fn Choreographer.routines(self) -> sql.Writable<Routines> { Routines.writabl
 pub fn Choreographer.positions(self) -> sql.Writable<Positions> { Positions.writable(@member.team) }
 
 pub fn Choreographer.revisions(self) -> sql.Writable<Revisions> { Revisions.writable(@member.team) }
+
+pub fn Choreographer.versions(self) -> sql.Writable<Versions> { Versions.writable(@member.team) }

@@ -4,8 +4,9 @@ import sql { Row }
 import server/db { Tx }
 import server/http
 import server/row_ids { Id }
-import ./access { Choreographer, Lead, Routines }
+import ./access { Choreographer, Lead, Revisions, Routines }
 import ./charts { Change, Chart, Limits, SafeChart }
+import ./history
 import ./paths { Mark, Spot }
 import ./refusals
 import ./routines { Routine }
@@ -58,9 +59,12 @@ pub fn revise(
   current: Chart,
   limits: Limits,
   changes: [Change],
+  revision: Id<Revisions>? = none,
 ) -> Routine {
   safe = require_safe(caller.lead(), edit tx, Chart { ..current.revised(changes), limits })
-  save(caller, edit tx, routine, current, safe)
+  saved = save(caller, edit tx, routine, current, safe)
+  history.record(caller, edit tx, saved, changes, revision)
+  saved
 }
 
 // Rewrites each path that differs from the stored one.

@@ -89,5 +89,37 @@ pub Migrations is db.Schema {
       "revision",
       "old.status = 'pending' and new.changes = old.changes",
     ),
+    db.step(
+      "create_routine_version",
+      """
+        create table routine_version (
+          team_id bigint not null,
+          routine_id bigint not null,
+          version bigint not null,
+          made_by bigint not null,
+          made_at timestamptz not null default now(),
+          revision_id bigint,
+          tempo integer not null,
+          min_spacing integer not null,
+          top_speed integer not null,
+          changes jsonb not null,
+          primary key (team_id, routine_id, version),
+          constraint revision_is_applied_once unique (team_id, revision_id),
+          foreign key (team_id, routine_id) references routine (team_id, id),
+          foreign key (team_id, made_by) references member (team_id, id),
+          foreign key (team_id, revision_id) references revision (team_id, id))
+        """,
+    ),
+
+    // The approval and the new version are committed together, or neither is.
+    db_rules.always(
+      "revision_is_applied_if_approved",
+      "revision",
+      """
+        (status = 'approved') = exists (
+          select 1 from routine_version
+          where team_id = revision.team_id and revision_id = revision.id)
+        """,
+    ),
   ]
 }

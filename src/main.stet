@@ -11,6 +11,7 @@ import server/http
 import ./access
 import ./database
 import ./formations
+import ./history
 import ./members
 import ./refusals
 import ./revisions
@@ -23,6 +24,7 @@ fn add_routes(edit router: http.Router<Text>) {
   routines.add_routes(edit router)
   formations.add_routes(edit router)
   revisions.add_routes(edit router)
+  history.add_routes(edit router)
   router.health("/healthz", () => true)
 }
 

@@ -405,3 +405,44 @@ test "a revision is applied whole or not at all, whatever fails" {
       }
   })
 }
+
+// ## History
+
+test "each change that's made is a version, and one that's refused isn't" {
+  with_server(() => {
+    troupe = add_troupe()
+    (Troupe { choreographer, captain, ann, .. }, id) = (troupe, add_duet(troupe))
+    rivals = propose_rivals(troupe, id)
+    expect rivals.map(rival => decide(choreographer, rival, "approve").status()) == [200, 409]
+    expect choreographer.client.patch("/routines/{id}/limits", `{"tempo":90}`).status() == 200
+
+    path = "/routines/{id}/versions"
+    versions = captain.client.get(path)
+    expect versions.int_at("items.size") == 4 and versions.int_at("items.3.version") == 3
+    expect versions.json_at("items.0.limits") == limits()
+    expect versions.int_at("items.2.revision_id") == rivals[0]
+    expect versions.int_at("items.2.made_by") == choreographer.id
+    expect versions.json_at("items.3.limits") == limits(tempo: 90)
+    expect captain.client.get("{path}/2").json_at("changes") == "[{at(ann, 8, 0, 0)}]"
+    expect captain.client.get("{path}/4").status() == 404
+    expect ann.client.get("{path}/2").status() == 403
+  })
+}
+
+test "the database refuses to alter a revision, or to part its approval from its version" {
+  with_server(() => {
+    troupe = add_troupe()
+    rivals = propose_rivals(troupe, add_duet(troupe))
+    expect decide(troupe.choreographer, rivals[0], "approve").status() == 200
+
+    with db.Pool = db.new_pool(), db.Db = test_db.of_scene() {
+      expect db.execute("update revision set note = 'fine' where status = 'pending'") == 1
+      expect db.execute("update revision set changes = '[]' where status = 'pending'") fails _
+      expect db.execute("update revision set note = 'late' where status = 'approved'") fails _
+      expect db.execute("delete from routine_version where revision_id is not null") fails _
+      expect db.execute(
+        "update revision set status = 'approved', decided_by = proposed_by where status = 'pending'"
+      ) fails _
+    }
+  })
+}

@@ -111,7 +111,8 @@ fn approve(caller: Choreographer, edit tx: Tx, id: Id<Revisions>) -> Revision {
   pending = find_pending(caller.lead(), edit tx, id)
   routine = routines.find(caller.member, edit tx, pending.revision.routine_id)
   current = book.load(caller.lead(), edit tx, routine)
-  _ = book.revise(caller, edit tx, routine, current, routine.limits, pending.changes.value.value)
+  proposed = changes.from_store(pending.changes)
+  _ = book.revise(caller, edit tx, routine, current, routine.limits, proposed, revision: id)
   decide(caller.member, edit tx, caller.revisions(), id, :approved)
 }
 

@@ -9,6 +9,7 @@ import server/row_ids { Id }
 import server/verbs { Verbs }
 import ./access { Choreographer, Member, Routines }
 import ./charts { Limits }
+import ./history
 import ./members { Name, Paging }
 
 pub fn add_routes(edit router: http.Router<Text>) {
@@ -32,8 +33,10 @@ data NewRoutine is Json { name: Name, limits: Limits }
 
 fn add_routine(caller: Choreographer, edit tx: Tx, new: NewRoutine) -> Created<Routine> {
   Limits { tempo, min_spacing, top_speed } = new.limits
-  Created(row.required(tx.execute_one<Routine>("""
+  routine = row.required(tx.execute_one<Routine>("""
     insert into {caller.routines()} (name, tempo, min_spacing, top_speed)
     values ({new.name}, {tempo}, {min_spacing}, {top_speed}) returning *
-    """)))
+    """))
+  history.record(caller, edit tx, routine, [], none)
+  Created(routine)
 }

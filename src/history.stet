@@ -1,0 +1,59 @@
+// Every version of a routine: who made it, its limits, and what changed from the one before.
+// Version 0 is the empty routine, so making each version's changes in turn gives any later chart.
+import error
+import json { Json }
+import sql { Row }
+import server/db { Page, Tx }
+import server/http
+import server/row_ids { Id }
+import server/verbs { Verbs }
+import ./access { Choreographer, Lead, Members, Revisions, Routines }
+import ./changes { StoredChanges }
+import ./charts { Change, Limits }
+import ./members { Paging }
+import ./routines { Routine }
+
+pub fn add_routes(edit router: http.Router<Text>) {
+  router.query("GET /routines/:id/versions", list_versions)
+  router.query("GET /routines/:id/versions/:number", show_version)
+}
+
+// `revision` is the one that was approved, unless the choreographer made the change themselves.
+pub fn record(
+  caller: Choreographer,
+  edit tx: Tx,
+  saved: Routine,
+  made: [Change],
+  revision: Id<Revisions>?,
+) {
+  Limits { tempo, min_spacing, top_speed } = saved.limits
+  tx.execute("""
+    insert into {caller.versions()}
+      (routine_id, version, made_by, revision_id, tempo, min_spacing, top_speed, changes)
+    values ({saved.id}, {saved.version}, {caller.member.id}, {revision},
+      {tempo}, {min_spacing}, {top_speed}, {changes.to_store(made)})
+    """)
+}
+
+data Version is Json, Row {
+  version: Int,
+  made_by: Id<Members>,
+  made_at: Moment,
+  revision_id: Id<Revisions>?,
+  limits: Limits,
+}
+
+fn list_versions(caller: Lead, edit tx: Tx, id: Id<Routines>, paging: Paging) -> Page<Version> {
+  routine = routines.find(caller.member, edit tx, id)
+  tx.page<Version>(caller.versions().where("routine_id = {routine.id}"), "version", paging.page())
+}
+
+data WholeVersion is Json, Row { version: Version, changes: StoredChanges }
+
+fn show_version(caller: Lead, edit tx: Tx, id: Id<Routines>, number: Int) -> WholeVersion {
+  error.found(
+    tx.one<WholeVersion>(
+      "select * from {caller.versions()} where routine_id = {id} and version = {number}"
+    )
+  )
+}
