@@ -1,6 +1,7 @@
 // A routine's limits and paths, how changes alter them, and whether the outcome is safe.
 import json { Json }
 import sql { Row }
+import ./motion
 import ./paths { Count, Mark, Path, Spot }
 import ./spacing { NearMiss, Spacing, are_too_close, keep_apart }
 import ./speed { Move, Speed, Tempo, is_move_of, is_too_fast, keeps_pace }
@@ -46,6 +47,14 @@ pub fn Chart.revised(self, changes: [Change]) -> Chart {
 
 fn Chart.apply(edit self, change: Change) {
   @paths.get_or_insert(change.dancer_id, Path()).set(change.count, change.spot)
+}
+
+// Returns the dancers who'd be somewhere else at some instant, or would join or leave the routine.
+pub fn Chart.moved_by(self, changes: [Change]) -> List<Int> {
+  @revised(changes).paths.filter_map((dancer_id, after) => {
+    before = @paths.get(dancer_id) else Path()
+    if motion.is_same_motion(before, after) { none } else { some(dancer_id) }
+  })
 }
 
 // ## Safety

@@ -32,3 +32,17 @@ test "a sprint names its dancer" {
   expect check(opening().revised([place(3, 1, 0, 1_050)])) is :safe(_)
   expect check(opening().revised([place(3, 1, 0, 1_051)])) is :unsafe(:too_fast(3, _))
 }
+
+test "a dancer is only moved if they'd be somewhere else at some instant" {
+  walking = opening().revised([place(1, 8, -200, 400)])
+  expect walking.moved_by([place(1, 8, -200, 400), place(2, 4, 200, 0)]) == []
+  expect walking.moved_by([place(1, 2, -200, 100), place(1, 20, -200, 400)]) == []
+  expect walking.moved_by([Change { dancer_id: 9, count: 0, spot: none }]) == []
+
+  // The same line at another pace, a detour that ends where it began, joining, and leaving.
+  expect walking.moved_by([place(1, 2, -200, 101)]) == [1]
+  expect walking.moved_by([place(2, 4, 201, 0), place(2, 8, 200, 0)]) == [2]
+  expect walking.moved_by([place(9, 0, 0, -900)]) == [9]
+  expect walking.moved_by([Change { dancer_id: 3, count: 0, spot: none }]) == [3]
+  expect walking.moved_by([Change { dancer_id: 1, count: 8, spot: none }]) == [1]
+}

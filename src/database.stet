@@ -121,5 +121,9 @@ pub Migrations is db.Schema {
           where team_id = revision.team_id and revision_id = revision.id)
         """,
     ),
+    db.step(
+      "index_pending_revisions",
+      "create index revision_pending on revision (team_id, routine_id, id) where status = 'pending'",
+    ),
   ]
 }

@@ -13,6 +13,7 @@ import ./database
 import ./formations
 import ./history
 import ./members
+import ./pending
 import ./refusals
 import ./revisions
 import ./routines
@@ -25,6 +26,7 @@ fn add_routes(edit router: http.Router<Text>) {
   formations.add_routes(edit router)
   revisions.add_routes(edit router)
   history.add_routes(edit router)
+  pending.add_routes(edit router)
   router.health("/healthz", () => true)
 }
 

@@ -64,3 +64,16 @@ pub fn leg_to(path: Path, next: Int) -> Leg {
 fn standing(on: Mark, start: Int, end: Int) -> Leg {
   Leg { start, end, x: on.x, y: on.y, dx: 0, dy: 0, scale: 1 }
 }
+
+// Whether a dancer would be in the same place at every instant on either path. Both are straight
+// between marks, so it's enough that each passes through the other's.
+pub fn is_same_motion(a: Path, b: Path) -> Bool {
+  a.marks.all(mark => passes_through(b, mark)) and b.marks.all(mark => passes_through(a, mark))
+}
+
+fn passes_through(path: Path, mark: Mark) -> Bool {
+  if path.marks.is_empty() { return false }
+  leg = leg_to(path, path.marks_before(mark.count))
+  leg.x + leg.dx * mark.count == mark.x * leg.scale
+    and leg.y + leg.dy * mark.count == mark.y * leg.scale
+}

@@ -27,7 +27,7 @@ pub fn Path.new() -> Path {
 }
 
 // Returns how many marks come before this count.
-fn Path.marks_before(self, count: Int) -> Size {
+pub fn Path.marks_before(self, count: Int) -> Size {
   claim result <= @marks.size
   claim every i, mark in @marks { (mark.count < count) == (i < result) }
 

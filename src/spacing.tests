@@ -95,3 +95,23 @@ test "agrees with sampling on the whole floor" (
 ) {
   check_against_samples(path_of(a), path_of(b), spacing)
 }
+
+type Tiny = Near where 0 <= it <= 2
+
+test "two paths are the same motion just when every sample agrees" (
+  marks: List<(Early, Tiny, Tiny)>,
+  added: (Early, Tiny, Tiny),
+) {
+  var a = Path()
+  for (count, x, y) in marks { a.set(count, paths.Spot { x, y }) }
+  if a.marks.is_empty() { return }
+
+  var b = copy a
+  b.set(added.0, paths.Spot { x: added.1, y: added.2 })
+  var is_same = true
+  for step in 0..40 {
+    if sampled_distance(a, b, F64(step) / 4.0) > 0.001 { is_same = false }
+  }
+
+  expect motion.is_same_motion(a, b) == is_same and motion.is_same_motion(b, a) == is_same
+}
