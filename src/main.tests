@@ -2,6 +2,7 @@
 import json
 import keys { FakeKeys }
 import tasks
+import server/access_test { Customer }
 import server/db { Schema }
 import server/scenarios { Reply, TestClient, anonymous, as_user }
 import server/test_db
@@ -488,4 +489,68 @@ test "a choreographer sees who pending revisions would move, and who proposed ea
     expect place(choreographer, first, [at(bo, 8, 300, 0)]).status() == 200
     expect summarize(choreographer.client.get("/pending-moves"))[0] == "Opener, Other: "
   })
+}
+
+// ## Access, on every route
+
+fn set_up_team(name: Str) -> Customer {
+  troupe = add_troupe(name)
+  Troupe { choreographer, captain, ann, bo } = troupe
+  spare = add_member(choreographer, "{name} Spare", "choreographer")
+  routines = [add_duet(troupe, "{name} Opener"), add_duet(troupe, "{name} Finale")]
+  for routine in routines {
+    for count in [8, 16, 24] { _ = propose(captain, routine, [at(ann, count, -200, 100)]) }
+  }
+
+  for list in [
+    "/members",
+    "/routines",
+    "/pending-moves",
+    "/routines/{routines[0]}/revisions",
+    "/routines/{routines[0]}/versions",
+  ] {
+    next = choreographer.client.get("{list}?limit=1").text_at("next")
+    _ = choreographer.client.get("{list}?after={next}")
+  }
+
+  _ = choreographer.client.get("/routines/{routines[0]}/versions/1")
+  _ = choreographer.client.patch("/routines/{routines[0]}/limits", `{"tempo":100}`)
+  _ = choreographer.client.put("/members/{bo.id}/role", `{"role":"dancer"}`)
+
+  noted =
+    json.object().put("note", "{name} idea").raw("changes", "[{at(bo, 8, 200, 100)}]").finish()
+  expect captain.client.post("/routines/{routines[0]}/revisions", noted).text_at("note")
+    == "{name} idea"
+
+  others = [captain.client, ann.client]
+  Customer {
+    people: [choreographer.client, captain.client, ann.client],
+    never_changes: [
+      (others, "select id, name, role, token_hash::text from member"),
+      (others, "select * from routine"),
+      (others, "select * from dancer_position"),
+      (others, "select * from routine_version"),
+      ([ann.client], "select * from revision"),
+    ],
+    refused: [(ann.client, "/* except /me /members /routines /routines/:id /routines/:id/my-path")],
+    leavers: [
+      (spare.client, choreographer.client.new_request("DELETE", "/members/{spare.id}/token", "")),
+    ],
+  }
+}
+
+// This finds each route by itself, including any that's added later, and fails if a team can see
+// or change another's data, or a role can do more than is listed above.
+test "each route keeps teams and roles apart" {
+  set_time_limit(10m)
+  access_test.run(
+    with_server,
+    set_up_team,
+    [
+      // Only the admin can call these, and the first test here tries them.
+      :untested("/teams"),
+      :untested("/choreographers/*"),
+    ],
+    read_rows: test_db.rows,
+  )
 }
