@@ -111,3 +111,16 @@ pub fn check(take chart: Chart) -> Verdict {
 
   :safe(SafeChart { chart })
 }
+
+// This says nothing of `position` or of fractions, so it would catch a slip in how those are
+// defined: in a safe chart, two dancers who are placed on the same count are at least the spacing
+// apart.
+pub proof fn formations_are_spaced(safe: SafeChart, first: Int, second: Int, a: Mark, b: Mark) {
+  require first < second, safe.chart.places(first, a), safe.chart.places(second, b)
+  require a.count == b.count
+  claim (a.x - b.x) * (a.x - b.x) + (a.y - b.y) * (a.y - b.y)
+    >= safe.chart.limits.min_spacing * safe.chart.limits.min_spacing
+
+  (path_a, path_b) = (safe.chart.paths[first], safe.chart.paths[second])
+  spacing.marks_are_spaced(path_a, path_b, safe.chart.limits.min_spacing, a, b)
+}

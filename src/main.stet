@@ -9,6 +9,7 @@ import server/config
 import server/db { Db }
 import server/http
 import ./access
+import ./book
 import ./database
 import ./formations
 import ./history
@@ -18,6 +19,9 @@ import ./refusals
 import ./revisions
 import ./routines
 import ./teams
+
+// Placements are only written by the function that takes a SafeChart.
+claim never uses access.Choreographer.positions except [book.save]
 
 fn add_routes(edit router: http.Router<Text>) {
   teams.add_routes(edit router)

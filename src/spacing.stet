@@ -1,7 +1,7 @@
 // Whether two dancers come too close, on a count or between counts.
 import ./drift { Drift, Instant, Time }
 import ./motion { Leg, Point, leg_to, position }
-import ./paths { Path, last_count }
+import ./paths { Mark, Path, last_count }
 
 part proofs/spacing
 

@@ -48,3 +48,34 @@ proof fn scale_is_ignored(x: Int, y: Int, r: Int, m: Int, u: Int, v: Int, s: Int
   prove (x * x + y * y - r * r) * (m * m) == (u * u + v * v - s * s) * (n * n)
   prove m * m > 0 and n * n > 0
 }
+
+pub proof fn marks_are_spaced(a: Path, b: Path, spacing: Int, on_a: Mark, on_b: Mark) {
+  require keep_apart(a, b, spacing), a.marks.has(on_a), b.marks.has(on_b), on_a.count == on_b.count
+  claim (on_a.x - on_b.x) * (on_a.x - on_b.x) + (on_a.y - on_b.y) * (on_a.y - on_b.y)
+    >= spacing * spacing
+
+  t = Time { ticks: on_a.count, per: 1 }
+  (p, q) = (position(a, t), position(b, t))
+  is_on_mark(a, on_a)
+  is_on_mark(b, on_b)
+  prove t.is_between(0, last_count)
+  prove not are_too_close(a, b, spacing, t)
+  (across, along) = (p.x * q.scale - q.x * p.scale, p.y * q.scale - q.y * p.scale)
+  scale_is_ignored(
+    across,
+    along,
+    spacing * p.scale * q.scale,
+    1,
+    on_a.x - on_b.x,
+    on_a.y - on_b.y,
+    spacing,
+    p.scale * q.scale,
+  )
+}
+
+proof fn is_on_mark(path: Path, mark: Mark) {
+  require path.marks.has(mark)
+
+  spec point = position(path, Time { ticks: mark.count, per: 1 })
+  claim point.scale > 0 and point.x == mark.x * point.scale and point.y == mark.y * point.scale
+}
