@@ -1,0 +1,134 @@
+#!/usr/bin/env python3
+"""Runs two copies of the built server on one database. They race to approve revisions that would
+collide, and then take the largest routine and revisions that the limits allow."""
+import json
+import os
+import random
+import subprocess
+import time
+import urllib.error
+import urllib.request
+from concurrent.futures import ThreadPoolExecutor
+
+ADMIN = "the-admin-token-for-this-script"
+PORTS = [int(os.environ["PORT"]), int(os.environ["PORT"]) + 1]
+HTTP = urllib.request.build_opener(urllib.request.ProxyHandler({}))
+
+
+def send(token, method, path, body=None, server=0):
+    request = urllib.request.Request(
+        f"http://127.0.0.1:{PORTS[server]}{path}",
+        data=None if body is None else json.dumps(body).encode(),
+        method=method,
+        headers={"authorization": f"Bearer {token}", "content-type": "application/json"},
+    )
+    try:
+        with HTTP.open(request, timeout=60) as response:
+            return response.status, json.loads(response.read())
+    except urllib.error.HTTPError as response:
+        return response.code, json.loads(response.read())
+
+
+def call(status, token, method, path, body=None):
+    began = time.monotonic()
+    got, reply = send(token, method, path, body)
+    assert got == status, (method, path, got, reply)
+    if (took := time.monotonic() - began) > 0.1:
+        print(f"{method} {path} took {took:.2f} s")
+    return reply
+
+
+def wait_until_listening(port):
+    for _ in range(300):
+        try:
+            return HTTP.open(f"http://127.0.0.1:{port}/healthz", timeout=5).close()
+        except OSError:
+            time.sleep(0.1)
+    raise SystemExit("the server didn't start")
+
+
+def at(dancer, count, x, y):
+    return {"dancer_id": dancer, "count": count, "spot": {"x": x, "y": y}}
+
+
+def add_routine(choreographer):
+    limits = {"tempo": 120, "min_spacing": 50, "top_speed": 300}
+    routine = call(201, choreographer, "POST", "/routines", {"name": "Finale", "limits": limits})
+    return f"/routines/{routine['id']}"
+
+
+def race(choreographer, captain, dancers):
+    for _ in range(10):
+        routine = add_routine(choreographer)
+        proposals = [{"changes": [at(dancer, 0, 0, 0)]} for dancer in dancers[:8]]
+        ids = [call(201, captain, "POST", f"{routine}/revisions", p)["id"] for p in proposals]
+        with ThreadPoolExecutor(len(ids)) as pool:
+            replies = list(pool.map(
+                lambda id: send(choreographer, "POST", f"/revisions/{id}/approve", server=id % 2),
+                ids,
+            ))
+        outcomes = sorted(reply.get("code", "approved") for _, reply in replies)
+        assert outcomes == ["approved"] + ["too_close"] * 7, replies
+        assert len(call(200, captain, "GET", f"{routine}/chart")["paths"]) == 1
+
+
+def wandering(dancers, seed):
+    """Each dancer roams their own square, on counts of their own, so every pair has many stretches."""
+    rng = random.Random(seed)
+    return {"changes": [
+        at(dancer, step * 200 + i,
+           i % 15 * 1300 - 9700 + rng.randrange(1200), i // 15 * 1300 - 9700 + rng.randrange(1200))
+        for i, dancer in enumerate(dancers) for step in range(50)
+    ]}
+
+
+def largest(choreographer, captain, dancers):
+    routine, cast = add_routine(choreographer), dancers[:200]
+    call(200, choreographer, "POST", f"{routine}/placements", wandering(cast, 0))
+    call(200, choreographer, "PATCH", f"{routine}/limits", {"tempo": 140})
+    one_more = {"changes": [at(cast[0], 10_000, -9700, -9700)]}
+    assert call(409, captain, "POST", f"{routine}/revisions", one_more)["code"] == "routine_full"
+
+    crowd = {"changes": [at(dancer, 0, i * 50 - 5000, 0) for i, dancer in enumerate(dancers)]}
+    refused = call(409, captain, "POST", f"{add_routine(choreographer)}/revisions", crowd)
+    assert refused["code"] == "routine_full"
+
+    proposal = wandering(cast, 1)
+    revision = call(201, captain, "POST", f"{routine}/revisions", proposal)["id"]
+    assert call(200, captain, "GET", f"/revisions/{revision}")["changes"] == proposal["changes"]
+    pending = call(200, choreographer, "GET", "/pending-moves")["items"][-1]
+    assert [dancer["id"] for dancer in pending["dancers"]] == cast
+
+    call(200, choreographer, "POST", f"/revisions/{revision}/approve")
+    paths = call(200, captain, "GET", f"{routine}/chart")["paths"]
+    stored = [at(path["dancer"]["id"], **mark) for path in paths for mark in path["placements"]]
+    assert stored == proposal["changes"]
+    assert call(200, captain, "GET", f"{routine}/versions/3")["changes"] == proposal["changes"]
+
+
+def main():
+    team = call(201, ADMIN, "POST", "/teams", {"name": "Comets", "choreographer": "Cho"})
+    token_path = f"/choreographers/{team['choreographer_id']}/token"
+    choreographer = call(201, ADMIN, "POST", token_path)["token"]
+
+    def add(name, role):
+        return call(201, choreographer, "POST", "/members", {"name": name, "role": role})["id"]
+
+    captain = call(201, choreographer, "POST", f"/members/{add('Cap', 'captain')}/token")["token"]
+    dancers = [add(f"Dancer {i}", "dancer") for i in range(201)]
+    race(choreographer, captain, dancers)
+    largest(choreographer, captain, dancers)
+
+
+servers = [
+    subprocess.Popen([os.environ["PROGRAM"]], env={**os.environ, "PORT": str(port), "ADMIN_TOKEN": ADMIN})
+    for port in PORTS
+]
+try:
+    for port in PORTS:
+        wait_until_listening(port)
+    main()
+finally:
+    for server in servers:
+        server.terminate()
+        server.wait()
