@@ -19,3 +19,23 @@
 5. A revision is applied whole and once, or not at all.
 6. Only a choreographer changes a routine. A captain's revision moves nobody until it's approved.
 7. A dancer sees no path but their own, and nobody sees or changes anything of another team's.
+
+## Other rules
+- Exactly the minimum spacing, and exactly the top speed, are allowed.
+- A rejection names one hazard, which needn't be the earliest. Speeds are checked before spacing. For a
+  collision, the moment is the pair's closest in the first stretch between placements where they're too
+  close, rounded to a thousandth of a count.
+- A proposal is checked against the routine as it stands, without other pending revisions. An unsafe one
+  isn't kept.
+- An approved revision overwrites whatever has since been placed for the same dancer and count.
+- A request is refused if it has two changes for one dancer and count, or removes a placement that isn't
+  there. But if that placement has gone by the time of approval, the rest of the revision still applies.
+- A revision "moves" a dancer who'd be somewhere else at some instant, or would join or leave the routine.
+  A pending one that moves nobody is listed with no dancers, and one that's now unsafe is still listed.
+- Any member can be placed, whatever their role. Only captains propose, since choreographers needn't.
+- Someone leaves by having their token revoked. Their name, placements and pending revisions stay.
+- A choreographer can't change their own role or revoke their own token, so a team always keeps one.
+- A choreographer sees each token that they issue, and so could act as that member. When one leaves,
+  replace the tokens that they issued.
+- Names have 1 to 100 characters and needn't be unique, and a note has up to 1,000.
+- Teams, members, routines, revisions and versions are never deleted or renamed, and have no quota.
