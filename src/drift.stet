@@ -38,7 +38,6 @@ pub fn Drift.find_inside(self, start: Int, end: Int) -> Instant? {
   a = i128(@dx) * @dx + i128(@dy) * @dy
   b = i128(@x) * @dx + i128(@y) * @dy
   c = i128(@x) * @x + i128(@y) * @y - i128(@radius) * @radius
-  prove every t: Time { @is_inside(t) == (height(a, b, c, t) < 0) } by { expands(self, a, b, c, t) }
 
   // If it's still closing in at the end, or already leaving at the start, that's its nearest.
   is_closing = a * end + b <= 0

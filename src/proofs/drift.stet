@@ -6,13 +6,6 @@ spec fn height(a: Int, b: Int, c: Int, t: Time) -> Int {
   a * t.ticks * t.ticks + 2 * b * t.ticks * t.per + c * t.per * t.per
 }
 
-proof fn expands(drift: Drift, a: Int, b: Int, c: Int, t: Time) {
-  require a == drift.dx * drift.dx + drift.dy * drift.dy
-  require b == drift.x * drift.dx + drift.y * drift.dy
-  require c == drift.x * drift.x + drift.y * drift.y - drift.radius * drift.radius
-  claim drift.is_inside(t) == (height(a, b, c, t) < 0)
-}
-
 // From a count where it isn't below zero, it stays so on the side where it rises.
 proof fn rises_from(a: Int, b: Int, c: Int, count: Int, t: Time) {
   require a >= 0, (a * count + 2 * b) * count + c >= 0
@@ -25,14 +18,13 @@ proof fn rises_from(a: Int, b: Int, c: Int, count: Int, t: Time) {
     == level * (t.per * t.per) + 2 * (slope * step) * t.per + a * (step * step)
   prove slope * step >= 0
   prove (slope * step) * t.per >= 0
-  prove level * (t.per * t.per) >= 0
-  prove a * (step * step) >= 0
 }
 
 proof fn dips(a: Int, b: Int, c: Int) {
   require a > 0, a * c < b * b
   claim height(a, b, c, Time { ticks: -b, per: a }) < 0
 
+  // This is its lowest point.
   prove height(a, b, c, Time { ticks: -b, per: a }) == a * (a * c - b * b)
 }
 

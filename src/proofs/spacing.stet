@@ -25,10 +25,6 @@ proof fn gap_is_distance(a: Leg, b: Leg, spacing: Int, gap: Drift, p: Point, q: 
   (of_gap, of_points) = (a.scale * b.scale * t.per, p.scale * q.scale)
   (across, along) = (p.x * q.scale - q.x * p.scale, p.y * q.scale - q.y * p.scale)
   (x, y) = (gap.x * t.per + gap.dx * t.ticks, gap.y * t.per + gap.dy * t.ticks)
-  prove of_gap > 0 and of_points > 0
-  prove across * of_gap == x * of_points
-  prove along * of_gap == y * of_points
-  prove (spacing * p.scale * q.scale) * of_gap == (gap.radius * t.per) * of_points
   scale_is_ignored(
     across,
     along,
@@ -46,7 +42,6 @@ proof fn scale_is_ignored(x: Int, y: Int, r: Int, m: Int, u: Int, v: Int, s: Int
   claim (x * x + y * y < r * r) == (u * u + v * v < s * s)
 
   prove (x * x + y * y - r * r) * (m * m) == (u * u + v * v - s * s) * (n * n)
-  prove m * m > 0 and n * n > 0
 }
 
 pub proof fn marks_are_spaced(a: Path, b: Path, spacing: Int, on_a: Mark, on_b: Mark) {
@@ -58,7 +53,6 @@ pub proof fn marks_are_spaced(a: Path, b: Path, spacing: Int, on_a: Mark, on_b: 
   (p, q) = (position(a, t), position(b, t))
   is_on_mark(a, on_a)
   is_on_mark(b, on_b)
-  prove t.is_between(0, last_count)
   prove not are_too_close(a, b, spacing, t)
   (across, along) = (p.x * q.scale - q.x * p.scale, p.y * q.scale - q.y * p.scale)
   scale_is_ignored(
