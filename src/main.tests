@@ -386,24 +386,43 @@ test "of changes that would collide and arrive together, only one is made" {
   })
 }
 
+// `approve` sends the approval, under some faults.
+fn expect_whole_or_nothing(approve: fn(Person, Int) -> Reply) {
+  troupe = add_troupe()
+  (Troupe { choreographer, captain, ann, bo }, id) = (troupe, add_duet(troupe))
+  moves = [at(ann, 8, 0, 0), removal(bo, 0), at(bo, 4, 300, 0)]
+  reply = approve(choreographer, propose(captain, id, moves).int_at("id"))
+
+  // An approval whose client was cut off may still be running, so read everything at one moment.
+  stored = test_db.rows("""
+    select concat_ws(' ', status, dancer_id, count, x, y) from revision, dancer_position
+    order by dancer_id, count
+    """)
+  is_whole = stored == [["approved 3 0 -200 0"], ["approved 3 8 0 0"], ["approved 4 4 300 0"]]
+  if reply.end is :status(200) { expect is_whole }
+  if not is_whole {
+    expect stored == [["pending 3 0 -200 0"], ["pending 4 0 200 0"]]
+  }
+
+  expect ann.client.get("/routines/{id}/my-path").status() == 200
+}
+
 // This runs many times, with a different crash, outage or lost reply inside `simulate` each time.
 test "a revision is applied whole or not at all, whatever fails" {
   set_time_limit(5m)
   with_server(() => {
-    troupe = add_troupe()
-    (Troupe { choreographer, captain, ann, bo }, id) = (troupe, add_duet(troupe))
-    revision =
-      propose(captain, id, [at(ann, 8, 0, 0), removal(bo, 0), at(bo, 4, 300, 0)]).int_at("id")
-    reply = simulate(() => decide(choreographer, revision, "approve"))
+    expect_whole_or_nothing((by, revision) => simulate(() => decide(by, revision, "approve")))
+  })
+}
 
-    is_approved = status_of(troupe, revision) == "approved"
-    if reply.end is :status(200) { expect is_approved }
-    expect (own_path(ann, id), own_path(bo, id))
-      == if is_approved {
-        (`[{"count":0,"x":-200,"y":0},{"count":8,"x":0,"y":0}]`, `[{"count":4,"x":300,"y":0}]`)
-      } else {
-        (`[{"count":0,"x":-200,"y":0}]`, `[{"count":0,"x":200,"y":0}]`)
-      }
+test "an approval that outlives its connection is never seen half applied" {
+  with_server(() => {
+    expect_whole_or_nothing(
+      (by, revision) => simulate(
+        replay: "random_fault(step, 1), random_fault(step, 5), order(3981297472), dice(190018)",
+        () => decide(by, revision, "approve"),
+      )
+    )
   })
 }
 
