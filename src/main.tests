@@ -510,6 +510,50 @@ test "a choreographer sees who pending revisions would move, and who proposed ea
   })
 }
 
+// ## Routines, side by side
+
+// All that can be read about one routine.
+fn everything_about(troupe: Troupe, routine: Int) -> List<Text> {
+  of_captain = ["chart", "revisions", "versions", "versions/1", "versions/2"].map(part => {
+    troupe.captain.client.get("/routines/{routine}/{part}").body
+  })
+
+  of_captain + [own_path(troupe.ann, routine), own_path(troupe.bo, routine)]
+}
+
+test "a routine is read and changed apart from the team's earlier and later ones" {
+  with_server(() => {
+    troupe = add_troupe()
+    Troupe { choreographer, captain, ann, bo } = troupe
+    ids = ["Opener", "Middle", "Finale"].map(name => add_duet(troupe, name))
+
+    // They have the same dancers, counts and version numbers, and differ in where Ann goes.
+    for y, id in ids {
+      expect place(choreographer, id, [at(ann, 8, -200, y)]).status() == 200
+    }
+
+    for y, id in ids {
+      expect own_path(ann, id) == `[{"count":0,"x":-200,"y":0},{"count":8,"x":-200,"y":` + "{y}}]"
+      expect captain.client.get("/routines/{id}/chart").json_at("paths.0.placements")
+        == own_path(ann, id)
+      expect captain.client.get("/routines/{id}/versions/2").json_at("changes")
+        == "[{at(ann, 8, -200, y)}]"
+      expect captain.client.get("/routines/{id}/versions").int_at("items.size") == 3
+    }
+
+    (middle, others) = (ids[1], [ids[0], ids[2]])
+    before = others.map(id => everything_about(troupe, id))
+    revision = propose(captain, middle, [removal(bo, 0), at(ann, 16, 200, 0)]).int_at("id")
+    expect decide(choreographer, revision, "approve").status() == 200
+    expect place(choreographer, middle, [removal(ann, 8)]).status() == 200
+    expect choreographer.client.patch("/routines/{middle}/limits", `{"tempo":90}`).status() == 200
+    expect others.map(id => everything_about(troupe, id)) == before
+    for id in others {
+      expect captain.client.get("/routines/{id}/versions/3").status() == 404
+    }
+  })
+}
+
 // ## Access, on every route
 
 fn set_up_team(name: Str) -> Customer {
