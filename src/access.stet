@@ -1,5 +1,6 @@
 // Who is calling, and which rows they may reach. A statement takes each table from one of these
-// functions, and the library adds the team's condition, so a handler can't forget it.
+// functions, and the library adds the team's condition, so a handler can't forget it. Placements
+// and versions are only handed out for one routine at a time, for the same reason.
 
 import error
 import json { Json }
@@ -188,16 +189,21 @@ pub fn Member.roster(self) -> sql.Rows<Members> { Members.readable(@team) }
 
 pub fn Member.routines(self) -> sql.Rows<Routines> { Routines.readable(@team) }
 
-pub fn Member.own_positions(self) -> sql.Rows<Positions> {
-  Positions.readable(@team).where("dancer_id = {@id}")
+pub fn Member.own_positions(self, routine: Id<Routines>) -> sql.Rows<Positions> {
+  Positions.readable(@team).where("routine_id = {routine} and dancer_id = {@id}")
 }
 
 // ## What a captain or a choreographer may reach
 
-pub fn Lead.positions(self) -> sql.Rows<Positions> { Positions.readable(@member.team) }
+pub fn Lead.positions(self, routine: Id<Routines>) -> sql.Rows<Positions> {
+  Positions.readable(@member.team).where("routine_id = {routine}")
+}
 
 pub fn Lead.revisions(self) -> sql.Rows<Revisions> { Revisions.readable(@member.team) }
-pub fn Lead.versions(self) -> sql.Rows<Versions> { Versions.readable(@member.team) }
+
+pub fn Lead.versions(self, routine: Id<Routines>) -> sql.Rows<Versions> {
+  Versions.readable(@member.team).where("routine_id = {routine}")
+}
 
 // ## What a captain may reach
 
@@ -211,8 +217,12 @@ pub fn Choreographer.roster(self) -> sql.Writable<Members> { Members.writable(@m
 
 pub fn Choreographer.routines(self) -> sql.Writable<Routines> { Routines.writable(@member.team) }
 
-pub fn Choreographer.positions(self) -> sql.Writable<Positions> { Positions.writable(@member.team) }
+pub fn Choreographer.positions(self, routine: Id<Routines>) -> sql.Writable<Positions> {
+  Positions.writable(@member.team).restrict_to("routine_id = {routine}")
+}
 
 pub fn Choreographer.revisions(self) -> sql.Writable<Revisions> { Revisions.writable(@member.team) }
 
-pub fn Choreographer.versions(self) -> sql.Writable<Versions> { Versions.writable(@member.team) }
+pub fn Choreographer.versions(self, routine: Id<Routines>) -> sql.Writable<Versions> {
+  Versions.writable(@member.team).restrict_to("routine_id = {routine}")
+}

@@ -21,9 +21,7 @@ pub const checking = http.Options { max_body: 2_000_000, cpu: 5s }
 data Position is Row { routine_id: Id<Routines>, dancer_id: Int, mark: Mark }
 
 pub fn load(caller: Lead, edit tx: Tx, routine: Routine) -> Chart {
-  rows = tx.all<Position>("""
-    select * from {caller.positions()} where routine_id = {routine.id} order by dancer_id, count
-    """)
+  rows = tx.all<Position>("select * from {caller.positions(routine.id)} order by dancer_id, count")
   Chart { limits: routine.limits }.revised(rows.map(row => Change {
     dancer_id: row.dancer_id,
     count: row.mark.count,
@@ -84,11 +82,9 @@ fn save(
     }
   }
 
-  tx.execute("""
-    delete from {caller.positions()}
-    where routine_id = {routine.id} and dancer_id = any({dancer_ids})
-    """)
-  _ = tx.insert_all(caller.positions(), rows)
+  positions = caller.positions(routine.id)
+  tx.execute("delete from {positions} where dancer_id = any({dancer_ids})")
+  _ = tx.insert_all(positions, rows)
 
   saved = Routine { ..copy routine, limits: safe.chart.limits, version: routine.version + 1 }
   tx.save(caller.routines(), routine, saved)

@@ -26,9 +26,7 @@ data OwnPath is Json { routine: Routine, placements: List<Mark> }
 fn show_own_path(caller: Member, edit tx: Tx, id: Id<Routines>) -> OwnPath {
   OwnPath {
     routine: routines.find(caller, edit tx, id),
-    placements: tx.all<Mark>(
-      "select count, x, y from {caller.own_positions()} where routine_id = {id} order by count"
-    ),
+    placements: tx.all<Mark>("select count, x, y from {caller.own_positions(id)} order by count"),
   }
 }
 

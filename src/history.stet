@@ -28,7 +28,7 @@ pub fn record(
 ) {
   Limits { tempo, min_spacing, top_speed } = saved.limits
   tx.execute("""
-    insert into {caller.versions()}
+    insert into {caller.versions(saved.id)}
       (routine_id, version, made_by, revision_id, tempo, min_spacing, top_speed, changes)
     values ({saved.id}, {saved.version}, {caller.member.id}, {revision},
       {tempo}, {min_spacing}, {top_speed}, {changes.to_store(made)})
@@ -45,15 +45,11 @@ data Version is Json, Row {
 
 fn list_versions(caller: Lead, edit tx: Tx, id: Id<Routines>, paging: Paging) -> Page<Version> {
   routine = routines.find(caller.member, edit tx, id)
-  tx.page<Version>(caller.versions().where("routine_id = {routine.id}"), "version", paging.page())
+  tx.page<Version>(caller.versions(routine.id), "version", paging.page())
 }
 
 data WholeVersion is Json, Row { version: Version, changes: StoredChanges }
 
 fn show_version(caller: Lead, edit tx: Tx, id: Id<Routines>, number: Int) -> WholeVersion {
-  error.found(
-    tx.one<WholeVersion>(
-      "select * from {caller.versions()} where routine_id = {id} and version = {number}"
-    )
-  )
+  error.found(tx.one<WholeVersion>("select * from {caller.versions(id)} where version = {number}"))
 }
