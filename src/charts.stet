@@ -2,7 +2,7 @@
 import json { Json }
 import sql { Row }
 import ./motion
-import ./paths { Count, Mark, Path, Spot }
+import ./paths { Count, Mark, Path, Spot, last_count }
 import ./spacing { NearMiss, Spacing, are_too_close, keep_apart }
 import ./speed { Move, Speed, Tempo, is_move_of, is_too_fast, keeps_pace }
 
@@ -71,7 +71,8 @@ pub type Hazard =
   | too_fast(dancer: Int, move: Move)
   | too_close(first: Int, second: Int, miss: NearMiss)
 
-// The dancers that it names do go too fast, or come too close, at the time that it names.
+// The dancers that it names do go too fast, or come too close, at the time that it names, and
+// that's within the counts that a routine can have.
 spec fn Chart.has_hazard(self, hazard: Hazard) -> Bool {
   match hazard {
     :too_fast(dancer, move) => @paths.get(dancer) is some(path)
@@ -81,6 +82,7 @@ spec fn Chart.has_hazard(self, hazard: Hazard) -> Bool {
       and @paths.get(first) is some(a)
       and @paths.get(second) is some(b)
       and are_too_close(a, b, @limits.min_spacing, miss.at.time())
+      and miss.at.time().is_between(0, last_count)
   }
 }
 
@@ -91,8 +93,14 @@ pub type SafeChart { pub readonly chart: Chart }
 pub type Verdict = safe(SafeChart) | unsafe(Hazard)
 
 pub fn check(take chart: Chart) -> Verdict {
+  claim (result is :safe(_)) == chart.is_safe()
   claim if result is :safe(safe) { identical(safe.chart, chart) }
   claim if result is :unsafe(hazard) { chart.has_hazard(hazard) }
+
+  // Speeds are checked before spacing.
+  claim if result is :unsafe(:too_close(_, _, _)) {
+    every _, path in chart.paths { keeps_pace(path, chart.limits.tempo, chart.limits.top_speed) }
+  }
 
   limits = chart.limits
   for dancer, path in chart.paths {

@@ -34,6 +34,9 @@ pub fn Drift.find_inside(self, start: Int, end: Int) -> Instant? {
     every t: Time { not (t.is_between(start, end) and @is_inside(t)) }
   }
 
+  // A point that's still is as near at any time, and the one that's returned is the end.
+  claim if @dx == 0 and @dy == 0 and result is some(at) { at.ticks == end and at.per == 1 }
+
   // The squared distance, less the squared radius, is a * t² + 2 * b * t + c.
   a = i128(@dx) * @dx + i128(@dy) * @dy
   b = i128(@x) * @dx + i128(@y) * @dy

@@ -36,6 +36,7 @@ pub data NearMiss { at: Instant, distance: F64 }
 pub fn find_near_miss(a: Path, b: Path, spacing: Spacing) -> NearMiss? {
   claim if result is none { keep_apart(a, b, spacing) }
   claim if result is some(miss) { are_too_close(a, b, spacing, miss.at.time()) }
+  claim if result is some(miss) { miss.at.time().is_between(0, last_count) }
 
   if a.marks.is_empty() or b.marks.is_empty() { return none }
 
@@ -55,6 +56,17 @@ pub fn find_near_miss(a: Path, b: Path, spacing: Spacing) -> NearMiss? {
     }
 
     if gap.find_inside(start, end) is some(at) {
+      // The first and the last stretch reach past the counts, but both dancers stand still in them.
+      // So the first gives its end, and the last is as clear as its start was.
+      prove if start < 0 { gap.dx == 0 and gap.dy == 0 }
+      prove if end > last_count { gap.dx == 0 and gap.dy == 0 and start >= 0 }
+      prove end <= last_count by {
+        if end > last_count {
+          prove not are_too_close(a, b, spacing, Time { ticks: start, per: 1 })
+          prove not gap.is_inside(Time { ticks: start, per: 1 })
+        }
+      }
+
       return NearMiss { at, distance: gap.distance_at(at) / F64(leg_a.scale * leg_b.scale) }
     }
 

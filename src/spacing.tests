@@ -54,12 +54,27 @@ fn sampled_distance(a: Path, b: Path, t: F64) -> F64 {
   ((p.0 - q.0).powi(2) + (p.1 - q.1).powi(2)).sqrt()
 }
 
+// The dancers are clear until the moment's stretch begins, and no closer anywhere else in it.
+fn check_is_first_and_closest(a: Path, b: Path, spacing: Spacing, miss: NearMiss) {
+  counts = (a.marks + b.marks).map(mark => mark.count).sorted()
+  start = counts.last_where(count => count * miss.at.per < miss.at.ticks) else -1
+  end = counts.first_where(count => count > start) else panic("the moment is after every mark")
+  for count in counts {
+    for step in -32..=32 {
+      t = F64(count) + F64(step) / 16.0
+      least = if start >= 0 and t <= F64(start) { F64(spacing) } else { miss.distance }
+      if t <= F64(end) { expect sampled_distance(a, b, t) > least - 0.001 }
+    }
+  }
+}
+
 fn check_against_samples(a: Path, b: Path, spacing: Spacing) {
   if a.marks.is_empty() or b.marks.is_empty() { return }
   if find_near_miss(a, b, spacing) is some(miss) {
     expect 0.0 <= miss.at.count() <= F64(last_count)
     expect (sampled_distance(a, b, miss.at.count()) - miss.distance).abs() < 0.001
     expect miss.distance < F64(spacing) + 0.001
+    check_is_first_and_closest(a, b, spacing, miss)
     return
   }
 
