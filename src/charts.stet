@@ -34,6 +34,12 @@ spec fn is_placed_after(before: Chart, changes: [Change], dancer_id: Int, mark: 
 // Returns the chart with all of these changes made, and no others.
 pub fn Chart.revised(self, changes: [Change]) -> Chart {
   claim result.limits == @limits
+  claim every dancer_id, _ in @paths { result.paths.has(dancer_id) }
+  claim every dancer_id: Int {
+    (any change in changes { change.dancer_id == dancer_id })
+      or result.paths.get(dancer_id) == @paths.get(dancer_id)
+  }
+
   claim every dancer_id: Int {
     every mark: Mark {
       result.places(dancer_id, mark) == is_placed_after(self, changes, dancer_id, mark)
@@ -49,12 +55,51 @@ fn Chart.apply(edit self, change: Change) {
   @paths.get_or_insert(change.dancer_id, Path()).set(change.count, change.spot)
 }
 
-// Returns the dancers who'd be somewhere else at some instant, or would join or leave the routine.
+// The dancer is somewhere else at some instant, or has joined or left the routine.
+spec fn is_moved(before: Chart, after: Chart, dancer_id: Int) -> Bool {
+  not motion.move_alike(
+    before.paths.get(dancer_id) else Path(),
+    after.paths.get(dancer_id) else Path(),
+  )
+}
+
+// Returns the dancers whom these changes would move.
 pub fn Chart.moved_by(self, changes: [Change]) -> List<Int> {
+  claim every dancer_id: Int {
+    result.has(dancer_id) == is_moved(self, @revised(changes), dancer_id)
+  }
+
   @revised(changes).paths.filter_map((dancer_id, after) => {
     before = @paths.get(dancer_id) else Path()
     if motion.is_same_motion(before, after) { none } else { some(dancer_id) }
   })
+}
+
+// These two say nothing of `position`, so they'd catch a slip in what it means to be moved. Nobody
+// is listed unless a change names them.
+pub proof fn bystanders_are_not_moved(chart: Chart, changes: [Change], dancer_id: Int) {
+  require every change in changes { change.dancer_id != dancer_id }
+  claim not chart.moved_by(changes).has(dancer_id)
+}
+
+// And nobody is left out who'd be on another spot on one of their counts.
+pub proof fn new_spot_is_a_move(
+  chart: Chart,
+  changes: [Change],
+  dancer_id: Int,
+  from: Mark,
+  to: Mark,
+) {
+  require chart.places(dancer_id, from), is_placed_after(chart, changes, dancer_id, to)
+  require from.count == to.count, from != to
+  claim chart.moved_by(changes).has(dancer_id)
+
+  motion.other_spot_is_not_alike(
+    chart.paths[dancer_id],
+    chart.revised(changes).paths[dancer_id],
+    from,
+    to,
+  )
 }
 
 // ## Safety

@@ -2,8 +2,14 @@
 import ./drift { Time }
 import ./paths { Mark, Path, last_count }
 
+part proofs/motion
+
 // The point (x / scale, y / scale).
 pub spec data Point { x: Int, y: Int, scale: Int }
+
+spec fn Point.is_same_as(self, other: Point) -> Bool {
+  @x * other.scale == other.x * @scale and @y * other.scale == other.y * @scale
+}
 
 // A dancer moves in a straight line, at a steady pace, from each mark to the next. Before their
 // first and after their last, they stand on it. This is what the claims mean by where someone is.
@@ -37,6 +43,7 @@ pub spec fn Leg.is_at(self, t: Time, point: Point) -> Bool {
 // every count that there can be.
 pub fn leg_to(path: Path, next: Int) -> Leg {
   require not path.marks.is_empty(), 0 <= next <= path.marks.size
+  claim never panics
   claim result.start == if next == 0 { -1 } else { path.marks[next - 1].count }
   claim result.end == if next == path.marks.size { last_count + 1 } else { path.marks[next].count }
   claim every t: Time {
@@ -65,15 +72,28 @@ fn standing(on: Mark, start: Int, end: Int) -> Leg {
   Leg { start, end, x: on.x, y: on.y, dx: 0, dy: 0, scale: 1 }
 }
 
-// Whether a dancer would be in the same place at every instant on either path. Both are straight
-// between marks, so it's enough that each passes through the other's.
+// On either path, a dancer would be in the same place at every instant, or not in the routine at
+// all.
+pub spec fn move_alike(a: Path, b: Path) -> Bool {
+  a.marks.is_empty() == b.marks.is_empty() and every t: Time {
+    if t.is_between(0, last_count) { position(a, t).is_same_as(position(b, t)) }
+  }
+}
+
+// Both are straight between marks, so it's enough that each passes through the other's.
 pub fn is_same_motion(a: Path, b: Path) -> Bool {
+  claim result == move_alike(a, b)
+
+  proof marks_decide(a, b)
   a.marks.all(mark => passes_through(b, mark)) and b.marks.all(mark => passes_through(a, mark))
 }
 
 fn passes_through(path: Path, mark: Mark) -> Bool {
+  claim result == is_on(path, mark)
+
   if path.marks.is_empty() { return false }
   leg = leg_to(path, path.marks_before(mark.count))
+  proof leg_meets_mark(leg, position(path, at_count(mark.count)), mark)
   leg.x + leg.dx * mark.count == mark.x * leg.scale
     and leg.y + leg.dy * mark.count == mark.y * leg.scale
 }
