@@ -65,6 +65,7 @@ spec fn is_moved(before: Chart, after: Chart, dancer_id: Int) -> Bool {
 
 // Returns the dancers whom these changes would move.
 pub fn Chart.moved_by(self, changes: [Change]) -> List<Int> {
+  claim never panics
   claim every dancer_id: Int {
     result.has(dancer_id) == is_moved(self, @revised(changes), dancer_id)
   }
@@ -138,6 +139,7 @@ pub type SafeChart { pub readonly chart: Chart }
 pub type Verdict = safe(SafeChart) | unsafe(Hazard)
 
 pub fn check(take chart: Chart) -> Verdict {
+  claim never panics except ["deep recursion"]  // in big, for numbers far longer than these
   claim (result is :safe(_)) == chart.is_safe()
   claim if result is :safe(safe) { identical(safe.chart, chart) }
   claim if result is :unsafe(hazard) { chart.has_hazard(hazard) }

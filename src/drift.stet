@@ -1,6 +1,7 @@
 // Whether a point that moves in a straight line, at a steady pace, comes within a radius of the
 // origin. The point is one dancer as another sees them. Nothing is sampled or rounded.
 import big { Integer }
+import ./paths { last_count }
 
 part proofs/drift
 
@@ -16,8 +17,15 @@ pub spec fn Time.is_between(self, start: Int, end: Int) -> Bool {
   start * @per <= @ticks <= end * @per
 }
 
+// These have room for any two dancers' legs, and keep the sums in `find_inside` within an i128.
+pub type Length = Int where -4_000_000_000_000 <= it <= 4_000_000_000_000
+pub type Pace = Int where -400_000_000 <= it <= 400_000_000
+
+// A count, or the one just before the first or after the last.
+pub type Boundary = Int where -1 <= it <= last_count + 1
+
 // At time t the point is at (x + dx * t, y + dy * t).
-pub data Drift { x: Int, y: Int, dx: Int, dy: Int, radius: Int }
+pub data Drift { x: Length, y: Length, dx: Pace, dy: Pace, radius: Length }
 
 pub spec fn Drift.is_inside(self, t: Time) -> Bool {
   (x, y, radius) = (@x * t.per + @dx * t.ticks, @y * t.per + @dy * t.ticks, @radius * t.per)
@@ -25,7 +33,7 @@ pub spec fn Drift.is_inside(self, t: Time) -> Bool {
 }
 
 // Returns the time from start to end at which the point is nearest, if it's then inside the radius.
-pub fn Drift.find_inside(self, start: Int, end: Int) -> Instant? {
+pub fn Drift.find_inside(self, start: Boundary, end: Boundary) -> Instant? {
   claim if start <= end and result is some(at) {
     at.time().is_between(start, end) and @is_inside(at.time())
   }

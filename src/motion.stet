@@ -1,6 +1,6 @@
 // Where a dancer is between their marks.
-import ./drift { Time }
-import ./paths { Mark, Path, last_count }
+import ./drift { Boundary, Time }
+import ./paths { Count, Mark, Path, last_count }
 
 part proofs/motion
 
@@ -28,9 +28,23 @@ pub spec fn position(path: Path, t: Time) -> Point {
   Point { x: from.x * left + to.x * gone, y: from.y * left + to.y * gone, scale: gone + left }
 }
 
+// A coordinate times a count, less another such product.
+pub type Offset = Int where -200_000_000 <= it <= 200_000_000
+
+// From one coordinate to another.
+pub type Shift = Int where -20_000 <= it <= 20_000
+
 // One straight part of a path. At count t, from start to end, the dancer is at
 // (x + dx * t, y + dy * t) / scale.
-pub data Leg { start: Int, end: Int, x: Int, y: Int, dx: Int, dy: Int, scale: Int }
+pub data Leg {
+  start: Boundary,
+  end: Boundary,
+  x: Offset,
+  y: Offset,
+  dx: Shift,
+  dy: Shift,
+  scale: Count,
+}
 
 pub spec fn Leg.is_at(self, t: Time, point: Point) -> Bool {
   @scale > 0
@@ -68,7 +82,7 @@ pub fn leg_to(path: Path, next: Int) -> Leg {
   }
 }
 
-fn standing(on: Mark, start: Int, end: Int) -> Leg {
+fn standing(on: Mark, start: Boundary, end: Boundary) -> Leg {
   Leg { start, end, x: on.x, y: on.y, dx: 0, dy: 0, scale: 1 }
 }
 
