@@ -1,13 +1,12 @@
 // Loads a routine's chart, and saves changes to it. No other module may write placements.
 import error
-import sql { Row }
 import server/db { Tx }
 import server/http
 import server/row_ids { Id }
 import ./access { Choreographer, Lead, Revisions, Routines }
 import ./charts { Change, Chart, Limits, SafeChart }
 import ./history
-import ./paths { Mark, Spot }
+import ./positions { Position }
 import ./refusals
 import ./routines { Routine }
 
@@ -18,15 +17,9 @@ pub const max_placements = 10_000
 // For the routes that check a chart. These leave room for the largest.
 pub const checking = http.Options { max_body: 2_000_000, cpu: 5s }
 
-data Position is Row { routine_id: Id<Routines>, dancer_id: Int, mark: Mark }
-
 pub fn load(caller: Lead, edit tx: Tx, routine: Routine) -> Chart {
   rows = tx.all<Position>("select * from {caller.positions(routine.id)} order by dancer_id, count")
-  Chart { limits: routine.limits }.revised(rows.map(row => Change {
-    dancer_id: row.dancer_id,
-    count: row.mark.count,
-    spot: Spot { x: row.mark.x, y: row.mark.y },
-  }))
+  positions.to_chart(routine.limits, rows)
 }
 
 // Fails with the reason for the caller, unless a routine may have this chart.
@@ -73,18 +66,10 @@ fn save(
   stored: Chart,
   safe: SafeChart,
 ) -> Routine {
-  var dancer_ids = List<Int>(), rows = List<Position>()
-  for dancer_id, path in safe.chart.paths {
-    if stored.paths.get(dancer_id) is some(before) and before.marks == path.marks { continue }
-    dancer_ids.push(dancer_id)
-    for mark in path.marks {
-      rows.push(Position { routine_id: routine.id, dancer_id, mark })
-    }
-  }
-
-  positions = caller.positions(routine.id)
-  tx.execute("delete from {positions} where dancer_id = any({dancer_ids})")
-  _ = tx.insert_all(positions, rows)
+  rewrite = positions.rewrite(routine.id, stored, safe.chart)
+  rows = caller.positions(routine.id)
+  tx.execute("delete from {rows} where dancer_id = any({rewrite.cleared})")
+  _ = tx.insert_all(rows, rewrite.added)
 
   saved = Routine { ..copy routine, limits: safe.chart.limits, version: routine.version + 1 }
   tx.save(caller.routines(), routine, saved)

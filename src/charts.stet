@@ -51,7 +51,7 @@ pub fn Chart.revised(self, changes: [Change]) -> Chart {
   revised
 }
 
-fn Chart.apply(edit self, change: Change) {
+pub fn Chart.apply(edit self, change: Change) {
   @paths.get_or_insert(change.dancer_id, Path()).set(change.count, change.spot)
 }
 
