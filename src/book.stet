@@ -58,7 +58,7 @@ pub fn revise(
   saved
 }
 
-// Rewrites each path that differs from the stored one.
+// Rewrites each path that differs from the stored one, and returns the routine as it's now stored.
 fn save(
   caller: Choreographer,
   edit tx: Tx,
@@ -66,12 +66,29 @@ fn save(
   stored: Chart,
   safe: SafeChart,
 ) -> Routine {
+  claim if succeeds {
+    last routines.find(_, _, id) returned found and id == routine.id and found == result
+  }
+
+  claim if succeeds {
+    last load(_, _, loaded) returned reread and loaded == result and reread.is_same_as(safe.chart)
+  }
+
   rewrite = positions.rewrite(routine.id, stored, safe.chart)
   rows = caller.positions(routine.id)
   tx.execute("delete from {rows} where dancer_id = any({rewrite.cleared})")
   _ = tx.insert_all(rows, rewrite.added)
 
-  saved = Routine { ..copy routine, limits: safe.chart.limits, version: routine.version + 1 }
-  tx.save(caller.routines(), routine, saved)
+  wanted = Routine { ..copy routine, limits: safe.chart.limits, version: routine.version + 1 }
+  tx.save(caller.routines(), routine, wanted)
+
+  // A proof can't see what a statement does, so read it all back before it's committed.
+  saved = routines.find(caller.member, edit tx, routine.id)
+  reread = load(caller.lead(), edit tx, saved)
+  if reread.limits != safe.chart.limits
+      or not positions.differing_dancers(reread, safe.chart).is_empty() {
+    fail error.other("the routine that was saved isn't the one that was checked")
+  }
+
   saved
 }

@@ -21,6 +21,12 @@ pub spec fn Chart.places(self, dancer_id: Int, mark: Mark) -> Bool {
   @paths.get(dancer_id) is some(path) and path.marks.has(mark)
 }
 
+pub spec fn Chart.is_same_as(self, other: Chart) -> Bool {
+  @limits == other.limits and every dancer_id: Int {
+    every mark: Mark { @places(dancer_id, mark) == other.places(dancer_id, mark) }
+  }
+}
+
 // The last change to a dancer's count decides it, and a count with no change stays as it was.
 spec fn is_placed_after(before: Chart, changes: [Change], dancer_id: Int, mark: Mark) -> Bool {
   change = changes.last() else return before.places(dancer_id, mark)

@@ -1,6 +1,7 @@
 // These tests run the real server beside an empty database, on a simulated network and clock.
 import json
 import keys { FakeKeys }
+import sql
 import tasks
 import server/access_test { Customer }
 import server/db { Schema }
@@ -247,6 +248,37 @@ test "a change that makes no sense is refused, with its field" {
 
     expect place(choreographer, id, []).status() == 400
     expect own_path(ann, id) == `[{"count":0,"x":-200,"y":0}]`
+  })
+}
+
+// These stand in for a slip in a statement: they lose or alter a few of the values that are saved.
+const sabotage: Sql = """
+  create function skip_row() returns trigger language plpgsql as 'begin return null; end';
+  create function hurry() returns trigger language plpgsql as 'begin new.tempo = 999; return new; end';
+  create function nudge() returns trigger language plpgsql as 'begin new.x = 0; return new; end';
+  create trigger lose before insert on dancer_position
+    for each row when (new.count = 13) execute function skip_row();
+  create trigger keep before delete on dancer_position
+    for each row when (old.count = 14) execute function skip_row();
+  create trigger nudge before insert on dancer_position
+    for each row when (new.count = 15) execute function nudge();
+  create trigger hurry before update on routine
+    for each row when (new.tempo = 13) execute function hurry()
+  """
+
+test "a change is rolled back if what's stored isn't the chart that was checked" {
+  test_db.run(main, database.Migrations.steps, inserts: [sabotage], () => {
+    troupe = add_troupe()
+    (Troupe { choreographer, captain, ann, .. }, id) = (troupe, add_duet(troupe))
+    expect place(choreographer, id, [at(captain, 14, 0, 900)]).status() == 200
+
+    before = chart(troupe, id)
+    for change in [at(ann, 13, -200, 100), removal(captain, 14), at(ann, 15, -200, 100)] {
+      expect place(choreographer, id, [change]).status() == 500
+    }
+
+    expect choreographer.client.patch("/routines/{id}/limits", `{"tempo":13}`).status() == 500
+    expect chart(troupe, id) == before
   })
 }
 
