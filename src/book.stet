@@ -4,8 +4,9 @@ import server/db { Tx }
 import server/http
 import server/row_ids { Id }
 import ./access { Choreographer, Lead, Revisions, Routines }
-import ./charts { Change, Chart, Limits, SafeChart }
+import ./charts { Change, Chart, Limits, SafeChart, is_placed_after }
 import ./history
+import ./paths { Mark }
 import ./positions { Position }
 import ./refusals
 import ./routines { Routine }
@@ -22,12 +23,20 @@ pub fn load(caller: Lead, edit tx: Tx, routine: Routine) -> Chart {
   positions.to_chart(routine.limits, rows)
 }
 
+fn is_over_size(chart: Chart) -> Bool {
+  sizes = chart.paths.map((_, path) => path.marks.size)
+  sizes.count(size => size > 0) > max_dancers or sizes.sum() > max_placements
+}
+
 // Fails with the reason for the caller, unless a routine may have this chart.
 pub fn require_safe(caller: Lead, edit tx: Tx, take chart: Chart) -> SafeChart {
   claim if succeeds { identical(result.chart, chart) }
+  claim succeeds == (chart.is_safe() and not is_over_size(chart))
+  claim before refusals.of_hazard(_, _, hazard, quoted) {
+    chart.has_hazard(hazard) and quoted == chart.limits
+  }
 
-  sizes = chart.paths.map((_, path) => path.marks.size)
-  if sizes.count(size => size > 0) > max_dancers or sizes.sum() > max_placements {
+  if is_over_size(chart) {
     fail error.conflict(
       "A routine may have up to {max_dancers} dancers and {max_placements} placements.",
       code: "routine_full",
@@ -52,6 +61,24 @@ pub fn revise(
   changes: [Change],
   revision: Id<Revisions>? = none,
 ) -> Routine {
+  claim before save(_, _, target, stored, safe) {
+    target == routine
+      and identical(stored, current)
+      and safe.chart.limits == limits
+      and every dancer_id: Int {
+        every mark: Mark {
+          safe.chart.places(dancer_id, mark) == is_placed_after(current, changes, dancer_id, mark)
+        }
+      }
+  }
+
+  // The history gets just what was saved.
+  claim before history.record(_, _, recorded, made, approved) {
+    last save returned saved and recorded == saved and made == changes and approved == revision
+  }
+
+  claim if succeeds { save returned _ and history.record returned _ }
+
   safe = require_safe(caller.lead(), edit tx, Chart { ..current.revised(changes), limits })
   saved = save(caller, edit tx, routine, current, safe)
   history.record(caller, edit tx, saved, changes, revision)

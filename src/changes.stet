@@ -24,6 +24,14 @@ pub type SentChanges = List<SentChange> where 1 <= it.size <= book.max_placement
 // Fails unless each is for one of the team's members, and for a count that no other is for, and
 // removes only a placement that the chart has.
 pub fn read_for(caller: Member, edit tx: Tx, sent: SentChanges, chart: Chart) -> List<Change> {
+  claim if succeeds {
+    result.size == sent.size and every i, change in result {
+      change.dancer_id == sent[i].dancer_id
+        and change.count == sent[i].count
+        and sent[i].spot == some(change.spot)
+    }
+  }
+
   ids = sent.map(change => change.dancer_id)
   on_team = Set.of(tx.all<Int>("select id from {caller.roster()} where id = any({ids})"))
 

@@ -28,7 +28,7 @@ pub spec fn Chart.is_same_as(self, other: Chart) -> Bool {
 }
 
 // The last change to a dancer's count decides it, and a count with no change stays as it was.
-spec fn is_placed_after(before: Chart, changes: [Change], dancer_id: Int, mark: Mark) -> Bool {
+pub spec fn is_placed_after(before: Chart, changes: [Change], dancer_id: Int, mark: Mark) -> Bool {
   change = changes.last() else return before.places(dancer_id, mark)
   if change.dancer_id == dancer_id and change.count == mark.count {
     return change.spot == some(Spot { x: mark.x, y: mark.y })
@@ -125,7 +125,7 @@ pub type Hazard =
 
 // The dancers that it names do go too fast, or come too close, at the time that it names, and
 // that's within the counts that a routine can have.
-spec fn Chart.has_hazard(self, hazard: Hazard) -> Bool {
+pub spec fn Chart.has_hazard(self, hazard: Hazard) -> Bool {
   match hazard {
     :too_fast(dancer, move) => @paths.get(dancer) is some(path)
       and is_move_of(move, path)

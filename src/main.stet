@@ -10,6 +10,7 @@ import server/db { Db }
 import server/http
 import ./access
 import ./book
+import ./changes
 import ./database
 import ./formations
 import ./history
@@ -20,8 +21,32 @@ import ./revisions
 import ./routines
 import ./teams
 
-// Placements are only written by the function that takes a SafeChart.
+// Placements and limits are only written by the function that takes a SafeChart. A new routine has
+// nobody in it, so any limits are safe.
 claim never uses access.Choreographer.positions except [book.save]
+claim never uses access.Choreographer.routines except [book.save, routines.add_routine]
+claim never uses book.save except [book.revise]
+
+// A change starts from the routine and the chart that were read in the same transaction.
+claim before book.revise(_, _, routine, current, _, _, _) inside db.change {
+  last routines.find returned found
+    and found == routine
+    and last book.load(_, _, loaded) returned chart
+    and loaded == routine
+    and identical(chart, current)
+}
+
+// A revision is only marked approved once its own changes have all been made.
+claim before revisions.decide(_, _, _, id, status) inside db.change {
+  if status is :approved {
+    last revisions.find_pending(_, _, asked) returned pending
+      and asked == id
+      and last book.revise(_, _, routine, _, limits, made, approved) returned _
+      and approved == some(id)
+      and limits == routine.limits
+      and made == changes.from_store(pending.changes)
+  }
+}
 
 fn add_routes(edit router: http.Router<Text>) {
   teams.add_routes(edit router)

@@ -48,6 +48,13 @@ data Proposal is Json { note: Note = "", changes: SentChanges }
 
 // One that's unsafe in the routine as it stands isn't kept. Other pending ones don't count.
 fn propose(caller: Captain, edit tx: Tx, id: Id<Routines>, sent: Proposal) -> Created<Revision> {
+  // The changes that are kept are the ones that were checked.
+  claim before changes.to_store(kept) {
+    last book.load returned current
+      and last book.require_safe returned safe
+      and identical(safe.chart, current.revised(kept))
+  }
+
   routine = routines.find(caller.member, edit tx, id)
   current = book.load(caller.lead(), edit tx, routine)
   wanted = changes.read_for(caller.member, edit tx, sent.changes, current)
@@ -108,6 +115,13 @@ fn decide(
 // The routine may have changed since the proposal, so it's checked again. If that fails, the
 // revision stays pending.
 fn approve(caller: Choreographer, edit tx: Tx, id: Id<Revisions>) -> Revision {
+  // It's made to the routine that it was proposed for.
+  claim before book.revise(_, _, _, _, _, _, _) {
+    last find_pending returned pending
+      and last routines.find(_, _, routine_id) returned _
+      and routine_id == pending.revision.routine_id
+  }
+
   pending = find_pending(caller.lead(), edit tx, id)
   routine = routines.find(caller.member, edit tx, pending.revision.routine_id)
   current = book.load(caller.lead(), edit tx, routine)
