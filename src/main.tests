@@ -13,10 +13,13 @@ with scenarios
 const admin_token: Str = "the admin's token for tests"
 
 // The test database accepts any client, so its password is empty.
-with Keys, KeyChecks =
+pub fn fake_keys() -> FakeKeys {
   FakeKeys.with_keys([("DATABASE_URL", "".bytes), ("ADMIN_TOKEN", admin_token.bytes)])
+}
 
-fn with_server(scene: fn()) { test_db.run(main, database.Migrations.steps, scene) }
+with Keys, KeyChecks = fake_keys()
+
+pub fn with_server(scene: fn()) { test_db.run(main, database.Migrations.steps, scene) }
 
 fn with_token(name: Str, token: Str) -> TestClient {
   as_user(name).with_header("authorization", "Bearer {token}")
@@ -24,8 +27,8 @@ fn with_token(name: Str, token: Str) -> TestClient {
 
 fn admin() -> TestClient { with_token("admin", admin_token) }
 
-data Person { id: Int, client: TestClient }
-data Troupe { choreographer: Person, captain: Person, ann: Person, bo: Person }
+pub data Person { id: Int, client: TestClient }
+pub data Troupe { choreographer: Person, captain: Person, ann: Person, bo: Person }
 
 fn add_team(name: Str) -> Person {
   body = json.object().put("name", name).put("choreographer", "{name} Cho").finish()
@@ -34,7 +37,7 @@ fn add_team(name: Str) -> Person {
   Person { id, client: with_token("{name} Cho", token) }
 }
 
-fn add_member(by: Person, name: Str, role: Str) -> Person {
+pub fn add_member(by: Person, name: Str, role: Str) -> Person {
   body = json.object().put("name", name).put("role", role).finish()
   id = by.client.post("/members", body).int_at("id")
   Person {
@@ -43,7 +46,7 @@ fn add_member(by: Person, name: Str, role: Str) -> Person {
   }
 }
 
-fn add_troupe(name: Str = "Comets") -> Troupe {
+pub fn add_troupe(name: Str = "Comets") -> Troupe {
   choreographer = add_team(name)
   Troupe {
     captain: add_member(choreographer, "{name} Cap", "captain"),
@@ -101,7 +104,7 @@ test "a team keeps a choreographer, even if two demote each other at once" {
 
 // ## Routines
 
-fn limits(tempo: Int = 120, min_spacing: Int = 50, top_speed: Int = 300) -> Text {
+pub fn limits(tempo: Int = 120, min_spacing: Int = 50, top_speed: Int = 300) -> Text {
   json.object()
     .put("tempo", tempo)
     .put("min_spacing", min_spacing)
@@ -109,7 +112,7 @@ fn limits(tempo: Int = 120, min_spacing: Int = 50, top_speed: Int = 300) -> Text
     .finish()
 }
 
-fn post_routine(by: Person, name: Str, with_limits: Str = limits()) -> Reply {
+pub fn post_routine(by: Person, name: Str, with_limits: Str = limits()) -> Reply {
   by.client.post("/routines", json.object().put("name", name).raw("limits", with_limits).finish())
 }
 
@@ -144,7 +147,7 @@ fn with_changes(each_change: [Text]) -> Text {
   json.object().raw("changes", "[{each_change.join(",")}]").finish()
 }
 
-fn place(by: Person, routine: Int, each_change: [Text]) -> Reply {
+pub fn place(by: Person, routine: Int, each_change: [Text]) -> Reply {
   by.client.post("/routines/{routine}/placements", with_changes(each_change))
 }
 
@@ -160,7 +163,7 @@ fn chart(troupe: Troupe, routine: Int) -> Text {
   troupe.choreographer.client.get("/routines/{routine}/chart").body
 }
 
-fn own_path(dancer: Person, routine: Int) -> Text {
+pub fn own_path(dancer: Person, routine: Int) -> Text {
   dancer.client.get("/routines/{routine}/my-path").json_at("placements")
 }
 
@@ -284,7 +287,7 @@ test "a change is rolled back if what's stored isn't the chart that was checked"
 
 // ## Revisions
 
-fn propose(by: Person, routine: Int, each_change: [Text]) -> Reply {
+pub fn propose(by: Person, routine: Int, each_change: [Text]) -> Reply {
   by.client.post("/routines/{routine}/revisions", with_changes(each_change))
 }
 
@@ -326,7 +329,7 @@ test "an unsafe proposal is rejected, and isn't kept" {
 
 // ## Decisions
 
-fn decide(by: Person, revision: Int, verb: Str) -> Reply {
+pub fn decide(by: Person, revision: Int, verb: Str) -> Reply {
   by.client.post("/revisions/{revision}/{verb}", "")
 }
 

@@ -1,0 +1,315 @@
+// Sends the real server a season of random requests for three routines, and compares its replies
+// and its tables with model.tests after each one.
+import json
+import keys
+import random
+import server/scenarios { Reply }
+import server/test_db
+import ./main {
+  Person, Troupe, add_member, add_troupe, decide, fake_keys, limits, own_path, place, post_routine,
+  propose, with_server,
+}
+import ./model { Edit, Floor, Placement }
+
+with scenarios
+with Keys, keys.KeyChecks = fake_keys()
+
+data ModelVersion { edits: List<Edit>, floor: Floor }
+data ModelRoutine { id: Int, versions: List<ModelVersion> }
+data ModelRevision { id: Int, routine: Int, by: Int, edits: List<Edit>, status: Text }
+
+// A team, and what the server should hold for it. A revision's `routine` is an index.
+type Season {
+  troupe: Troupe,
+  captains: List<Person>,
+  cast: List<Person>,
+  rng: random.Rng,
+  routines: List<ModelRoutine>,
+  revisions: List<ModelRevision> = [],
+}
+
+fn Season.new(seed: u64) -> Season {
+  troupe = add_troupe()
+  Season {
+    captains: [troupe.captain, add_member(troupe.choreographer, "Other", "captain")],
+    cast: [troupe.captain, troupe.ann, troupe.bo],
+    rng: random.new(seed),
+    routines: ["Opener", "Middle", "Finale"].map(name => ModelRoutine {
+      id: post_routine(troupe.choreographer, name).int_at("id"),
+      versions: [ModelVersion { edits: [], floor: Floor {} }],
+    }),
+    troupe,
+  }
+}
+
+fn Season.floor(self, routine: Int) -> Floor {
+  versions = @routines[routine].versions
+  versions[versions.size - 1].floor
+}
+
+// The floor is small, so that dancers often meet, and often at exactly the spacing.
+fn Season.draw_edits(edit self, routine: Int) -> List<Edit> {
+  var edits = List<Edit>()
+  for _ in 0..=@rng.below(3) {
+    (dancer, count) = (@cast[@rng.below(3)].id, @rng.below(model.last_count + 1))
+    placements = @floor(routine).placements
+    edits.push(match @rng.below(16) {
+      0 => Edit { dancer, count, spot: none }
+      1..=4 if @rng.choice(placements) is some(it) => Edit {
+        dancer: it.dancer,
+        count: it.count,
+        spot: none,
+      }
+      else => Edit { dancer, count, spot: (@rng.below(5) * 50, @rng.below(3) * 50) }
+    })
+  }
+
+  edits
+}
+
+fn as_json(edits: [Edit]) -> List<Text> {
+  edits.map(it => {
+    fields = json.object().put("dancer_id", it.dancer).put("count", it.count)
+    (x, y) = it.spot else return fields.raw("spot", "null").finish()
+    fields.object("spot", json.object().put("x", x).put("y", y)).finish()
+  })
+}
+
+// Expects the reply to a request that would leave this floor. Returns "ok", or the refusal's code.
+fn expect_verdict(reply: Reply, floor: Floor, success: Int = 200) -> Text {
+  code = floor.refusal() else {
+    expect reply.status() == success
+    return "ok"
+  }
+
+  expect reply.status() == 409 and reply.text_at("code") == code
+  (first, fields) = (reply.int_at("dancers.0.id"), json.parse(reply.body))
+  if code == "too_fast" {
+    (from, to) = (reply.int_at("count"), reply.int_at("until_count"))
+    expect from < to and every count in from..to { floor.sprints_on(first, count) }
+  } else {
+    // Rounding the moment moves a pair of these dancers by less than a quarter of a centimeter.
+    distance = fields.at("distance").float()
+    at_moment = floor.distance(first, reply.int_at("dancers.1.id"), fields.at("count").float())
+    expect first != reply.int_at("dancers.1.id") and distance <= F64(floor.min_spacing)
+    expect (at_moment - distance).abs() < 0.25
+  }
+
+  code
+}
+
+fn Season.expect_change(edit self, reply: Reply, routine: Int, next: ModelVersion) -> Text {
+  verdict = expect_verdict(reply, next.floor)
+  if verdict == "ok" { @routines[routine].versions.push(next) }
+  verdict
+}
+
+fn Season.send_edits(edit self, routine: Int, is_proposal: Bool) -> Text {
+  (id, before, edits) = (@routines[routine].id, @floor(routine), @draw_edits(routine))
+  (floor, by) = (before.edited(edits), @captains[@rng.below(2)])
+  reply = if is_proposal {
+    propose(by, id, as_json(edits))
+  } else {
+    place(@troupe.choreographer, id, as_json(edits))
+  }
+
+  if not before.makes_sense(edits) {
+    expect reply.status() == 400
+    return "senseless"
+  }
+
+  if not is_proposal {
+    return @expect_change(reply, routine, ModelVersion { edits, floor })
+  }
+
+  verdict = expect_verdict(reply, floor, success: 201)
+  if verdict == "ok" {
+    @revisions.push(ModelRevision {
+      id: reply.int_at("id"),
+      routine,
+      by: by.id,
+      edits,
+      status: "pending",
+    })
+  }
+
+  verdict
+}
+
+fn Season.send_limits(edit self, routine: Int) -> Text {
+  floor = Floor {
+    ..@floor(routine),
+    tempo: [60, 120, 180][@rng.below(3)],
+    min_spacing: [25, 50, 100][@rng.below(3)],
+    top_speed: [100, 300][@rng.below(2)],
+  }
+
+  reply =
+    @troupe.choreographer.client.patch("/routines/{@routines[routine].id}/limits", limits_of(floor))
+  @expect_change(reply, routine, ModelVersion { edits: [], floor })
+}
+
+fn limits_of(floor: Floor) -> Text { limits(floor.tempo, floor.min_spacing, floor.top_speed) }
+
+// It's usually for a revision that's pending.
+fn Season.send_decision(edit self, verb: Str, status: Str) -> Text {
+  is_any = @rng.below(6) == 0
+  choices = @revisions.filter(it => is_any or it.status == "pending")
+  revision = @rng.choice(choices) else return "nothing"
+  by = if verb == "withdraw" { @captains[@rng.below(2)] } else { @troupe.choreographer }
+  reply = decide(by, revision.id, verb)
+  if revision.status != "pending" {
+    expect reply.status() == 409 and reply.text_at("code") == "not_pending"
+    return "not_pending"
+  }
+
+  if verb == "approve" {
+    next = ModelVersion {
+      edits: revision.edits,
+      floor: @floor(revision.routine).edited(revision.edits),
+    }
+
+    verdict = @expect_change(reply, revision.routine, next)
+    if verdict != "ok" { return verdict }
+  } else if verb == "withdraw" and by.id != revision.by {
+    expect reply.status() == 403
+    return "forbidden"
+  }
+
+  expect reply.text_at("status") == status
+  for edit it in @revisions {
+    if it.id == revision.id { it.status = status }
+  }
+
+  "ok"
+}
+
+// Sends one request, and returns what kind it was and how it ended. Most are proposals, so that
+// some have gone stale by the time they're approved.
+fn Season.step(edit self) -> Text {
+  routine = @rng.below(3)
+  match @rng.below(24) {
+    0..=5 => "place {@send_edits(routine, is_proposal: false)}"
+    6..=15 => "propose {@send_edits(routine, is_proposal: true)}"
+    16..=18 => "limits {@send_limits(routine)}"
+    19..=21 => "approve {@send_decision("approve", "approved")}"
+    22 => "decline {@send_decision("decline", "declined")}"
+    else => "withdraw {@send_decision("withdraw", "withdrawn")}"
+  }
+}
+
+// This reads the tables themselves, so a slip in a route that reads can't hide one that writes.
+fn Season.expect_stored(self) {
+  var expected = List<Text>()
+  for index, routine in @routines {
+    Floor { tempo, min_spacing, top_speed, placements } = @floor(index)
+    expected.push(
+      "routine {routine.id} {routine.versions.size - 1} {tempo} {min_spacing} {top_speed}"
+    )
+    for it in placements {
+      expected.push("at {routine.id} {it.dancer} {it.count} {it.x} {it.y}")
+    }
+  }
+
+  for it in @revisions {
+    expected.push("revision {it.id} {@routines[it.routine].id} {it.status}")
+  }
+
+  stored = test_db.rows("""
+    select concat_ws(' ', 'routine', id, version, tempo, min_spacing, top_speed) from routine
+    union all select concat_ws(' ', 'at', routine_id, dancer_id, count, x, y) from dancer_position
+    union all select concat_ws(' ', 'revision', id, routine_id, status) from revision
+    """)
+  expect stored.filter_map(row => copy row[0]).sorted() == expected.sorted()
+}
+
+fn ids_in(list: json.Node, field: Str = "id") -> List<Int> {
+  list.items().map(it => it.at(field).int())
+}
+
+fn Season.expect_pending_moves(self) {
+  pending = @revisions.filter(it => it.status == "pending").sorted_by(it => it.routine)
+  expected = pending.map(it => {
+    (before, after) = (@floor(it.routine), @floor(it.routine).edited(it.edits))
+    moved = @cast.map(dancer => dancer.id).filter(id => before.track(id) != after.track(id))
+    (it.id, @routines[it.routine].id, it.by, moved)
+  })
+
+  page = json.parse(@troupe.choreographer.client.get("/pending-moves").body)
+  expect expected == page.at("items").items().map(it => {
+    (
+      it.at("revision_id").int(),
+      it.at("routine_id").int(),
+      it.at("proposed_by").at("id").int(),
+      ids_in(it.at("dancers")),
+    )
+  })
+}
+
+fn marks_json(path: [Placement]) -> Text {
+  marks =
+    path.map(it => json.object().put("count", it.count).put("x", it.x).put("y", it.y).finish())
+  "[{marks.join(",")}]"
+}
+
+fn Season.expect_reads(self, routine: Int) {
+  (ModelRoutine { id, versions }, floor) = (@routines[routine], @floor(routine))
+  for dancer in @cast {
+    expect own_path(dancer, id) == marks_json(floor.path(dancer.id))
+  }
+
+  lead = @troupe.captain.client
+  whole = lead.get("/routines/{id}/chart")
+  expect whole.json_at("routine.limits") == limits_of(floor)
+  expect whole.int_at("paths.size") == floor.dancers().size
+  for i, dancer in floor.dancers() {
+    expect whole.int_at("paths.{i}.dancer.id") == dancer
+    expect whole.json_at("paths.{i}.placements") == marks_json(floor.path(dancer))
+  }
+
+  expect ids_in(json.parse(lead.get("/routines/{id}/revisions").body).at("items"))
+    == @revisions.filter(it => it.routine == routine).map(it => it.id)
+  expect lead.get("/routines/{id}/versions").int_at("items.size") == versions.size
+  for number, version in versions {
+    shown = lead.get("/routines/{id}/versions/{number}")
+    expect shown.json_at("changes") == "[{as_json(version.edits).join(",")}]"
+    expect shown.json_at("version.limits") == limits_of(version.floor)
+  }
+}
+
+// Returns the outcomes that it came across.
+fn play_season(seed: u64, steps: Int) -> Set<Text> {
+  var season = Season(seed), outcomes = Set<Text>()
+  for _ in 0..steps {
+    outcomes.add(season.step())
+    season.expect_stored()
+    season.expect_pending_moves()
+  }
+
+  for routine in 0..3 { season.expect_reads(routine) }
+  outcomes
+}
+
+test "three routines agree with the model after every request" (seed: u64) {
+  set_time_limit(5m)
+  with_server(() => _ = play_season(seed, 40))
+}
+
+test "a long season agrees with the model, and has every kind of outcome" {
+  set_time_limit(5m)
+  with_server(() => {
+    outcomes = play_season(1, 300)
+    for request in ["place", "propose", "limits", "approve"] {
+      for verdict in ["ok", "too_fast", "too_close"] { expect outcomes.has("{request} {verdict}") }
+    }
+
+    expect outcomes.has_all(Set.of([
+      "place senseless",
+      "propose senseless",
+      "approve not_pending",
+      "decline ok",
+      "withdraw ok",
+      "withdraw forbidden",
+    ]))
+  })
+}
