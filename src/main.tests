@@ -7,6 +7,7 @@ import server/access_test { Customer }
 import server/db { Schema }
 import server/scenarios { Reply, TestClient, anonymous, as_user }
 import server/test_db
+import server/two_worlds
 
 with scenarios
 
@@ -651,4 +652,56 @@ test "each route keeps teams and roles apart" {
     ],
     read_rows: test_db.rows,
   )
+}
+
+// ## Secrets
+// Each scene is played in two worlds, and fails if an outsider is sent anything different in them.
+
+test "a dancer can't tell where anyone else goes" {
+  set_time_limit(5m)
+  two_worlds.run(with_server, worlds => {
+    troupe = add_troupe()
+    (Troupe { choreographer, captain, ann, bo }, id) = (troupe, add_duet(troupe))
+    _ = worlds.secretly_either(
+      owner: bo.client,
+      outsiders: [ann.client, anonymous()],
+      () => place(choreographer, id, [at(bo, 8, -150, 0)]),
+      () => place(choreographer, id, [
+        removal(bo, 0),
+        at(captain, 4, 0, 900),
+        at(captain, 9, 0, 800),
+      ]),
+    )
+
+    // This would take her through Bo in one world, and the refusal mustn't say so.
+    through_bo = [at(ann, 8, 0, 0)]
+    expect place(ann, id, through_bo).status() == 403
+      and propose(ann, id, through_bo).status() == 403
+  })
+}
+
+test "a dancer can't tell that a revision is pending, even one that would move them" {
+  set_time_limit(5m)
+  two_worlds.run(with_server, worlds => {
+    troupe = add_troupe()
+    (Troupe { captain, ann, bo, .. }, id) = (troupe, add_duet(troupe))
+    _ = worlds.secretly(owner: captain.client, outsiders: [ann.client], () => propose(captain, id, [
+      at(ann, 8, 0, 0),
+      at(bo, 8, 300, 0),
+    ]))
+  })
+}
+
+test "a team can't tell that another has changed a routine" {
+  set_time_limit(5m)
+  two_worlds.run(with_server, worlds => {
+    (troupe, rivals) = (add_troupe(), add_troupe("Rockets"))
+    revision = propose_rivals(troupe, add_duet(troupe))[0]
+    _ = propose_rivals(rivals, add_duet(rivals))
+    _ = worlds.secretly(
+      owner: troupe.captain.client,
+      outsiders: [rivals.choreographer.client, rivals.captain.client],
+      () => decide(troupe.choreographer, revision, "approve"),
+    )
+  })
 }
