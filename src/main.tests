@@ -103,6 +103,40 @@ test "a team keeps a choreographer, even if two demote each other at once" {
   })
 }
 
+test "a new role takes effect at once, for the same token" {
+  with_server(() => {
+    troupe = add_troupe()
+    (Troupe { choreographer, captain, ann, .. }, id) = (troupe, add_duet(troupe))
+    expect choreographer.client.put("/members/{captain.id}/role", `{"role":"dancer"}`).status()
+      == 204
+    expect choreographer.client.put("/members/{ann.id}/role", `{"role":"captain"}`).status() == 204
+    expect captain.client.get("/routines/{id}/chart").status() == 403
+    expect ann.client.get("/routines/{id}/chart").status() == 200
+  })
+}
+
+test "names and notes are limited in characters, and odd input is refused cleanly" {
+  with_server(() => {
+    troupe = add_troupe()
+    (Troupe { choreographer, captain, ann, .. }, id) = (troupe, add_duet(troupe))
+    expect post_routine(choreographer, "é".repeat(100)).status() == 201
+    expect post_routine(choreographer, "é".repeat(101)).status() == 400
+    expect choreographer.client.post("/members", `{"name":"a\u0000b","role":"dancer"}`).status()
+      == 400
+    for (size, status) in [(1_000, 201), (1_001, 400)] {
+      noted = json.object().put("note", "é".repeat(size)).raw("changes", "[{at(ann, 8, 0, 0)}]")
+      expect captain.client.post("/routines/{id}/revisions", noted.finish()).status() == status
+    }
+
+    for huge in [Int.min_value(), Int.max_value()] {
+      expect captain.client.get("/routines/{id}/versions/{huge}").status() == 404
+      expect ann.client.get("/routines/{huge}/my-path").status() == 404
+      expect place(choreographer, id, [at(Person { ..copy ann, id: huge }, 0, 0, 0)]).status()
+        == 400
+    }
+  })
+}
+
 // ## Routines
 
 pub fn limits(tempo: Int = 120, min_spacing: Int = 50, top_speed: Int = 300) -> Text {
@@ -404,6 +438,22 @@ test "approval rechecks against the routine as it is now" {
   })
 }
 
+test "a revision outlasts its captain, and later changes to the placements that it names" {
+  with_server(() => {
+    troupe = add_troupe()
+    (Troupe { choreographer, captain, ann, bo }, id) = (troupe, add_duet(troupe))
+    revision = propose(captain, id, [removal(bo, 0), at(ann, 8, 0, 0)]).int_at("id")
+    since = [removal(bo, 0), at(ann, 8, -200, 100), at(captain, 0, 0, 900)]
+    expect place(choreographer, id, since).status() == 200
+    expect choreographer.client.delete("/members/{captain.id}/token").status() == 204
+
+    expect summarize(choreographer.client.get("/pending-moves")) == ["Duet, Comets Cap: Comets Ann"]
+    expect decide(choreographer, revision, "approve").status() == 200
+    expect own_path(ann, id) == `[{"count":0,"x":-200,"y":0},{"count":8,"x":0,"y":0}]`
+    expect chart(troupe, id).contains("Comets Cap")
+  })
+}
+
 test "of changes that would collide and arrive together, only one is made" {
   with_server(() => {
     troupe = add_troupe()
@@ -419,6 +469,59 @@ test "of changes that would collide and arrive together, only one is made" {
 
     expect statuses.sorted() == [200, 409, 409, 409]
     expect test_db.rows("select count(*) from dancer_position where count = 8") == [["1"]]
+  })
+}
+
+test "of a move and new limits that rule it out, which arrive together, only one is made" {
+  with_server(() => {
+    troupe = add_troupe()
+    (Troupe { choreographer, ann, .. }, id) = (troupe, add_duet(troupe))
+    second = add_member(choreographer, "Two", "choreographer")
+    statuses = simulate(only: [], () => tasks.map_index(2, i => match i {
+      0 => place(choreographer, id, [at(ann, 8, 0, 0)]).status()
+      else => second.client.patch("/routines/{id}/limits", `{"min_spacing":300}`).status()
+    }))
+
+    stored = test_db.rows(
+      "select concat_ws(' ', min_spacing, (select count(*) from dancer_position)) from routine"
+    )
+    expect (statuses == [200, 409] and stored == [["50 3"]])
+      or (statuses == [409, 200] and stored == [["300 2"]])
+  })
+}
+
+test "of decisions that arrive together, one stands, and the dancer only moves if it's approval" {
+  with_server(() => {
+    troupe = add_troupe()
+    (Troupe { choreographer, captain, ann, .. }, id) = (troupe, add_duet(troupe))
+    revision = propose(captain, id, [at(ann, 8, 0, 0)]).int_at("id")
+    decisions = [(choreographer, "approve"), (choreographer, "decline"), (captain, "withdraw")]
+    statuses = simulate(only: [], () => tasks.map_index(3, i => {
+      decide(decisions[i].0, revision, decisions[i].1).status()
+    }))
+
+    expect statuses.sorted() == [200, 409, 409]
+    winner = statuses.find(200) else panic("one was made")
+    expect status_of(troupe, revision) == ["approved", "declined", "withdrawn"][winner]
+    expect own_path(ann, id).contains(`"count":8`) == (winner == 0)
+  })
+}
+
+test "a write that's sent again with its idempotency key is done once" {
+  with_server(() => {
+    troupe = add_troupe()
+    (Troupe { choreographer, captain, ann, .. }, id) = (troupe, add_duet(troupe))
+    keyed = [captain, choreographer].map(by => Person {
+      id: by.id,
+      client: by.client.with_header("idempotency-key", "once"),
+    })
+
+    ids = tasks.map_index(2, _ => propose(keyed[0], id, [at(ann, 8, 0, 0)]).int_at("id"))
+    expect ids[0] == ids[1] and test_db.rows("select count(*) from revision") == [["1"]]
+
+    approval = decide(keyed[1], ids[0], "approve")
+    expect approval.status() == 200 and decide(keyed[1], ids[0], "approve").body == approval.body
+    expect ann.client.get("/routines/{id}").int_at("version") == 2
   })
 }
 
