@@ -125,5 +125,20 @@ pub Migrations is db.Schema {
       "index_pending_revisions",
       "create index revision_pending on revision (team_id, routine_id, id) where status = 'pending'",
     ),
+
+    // The history only grows, and an approval's version has that revision's routine and changes.
+    // Older builds keep these rules too.
+    db_rules.on_update("version_is_never_edited", "routine_version", "false").ignorable(),
+    db_rules.on_delete("version_is_never_deleted", "routine_version", "false").ignorable(),
+    db_rules.on_insert(
+      "version_is_what_was_proposed",
+      "routine_version",
+      """
+        new.revision_id is null or exists (
+          select 1 from revision
+          where team_id = new.team_id and id = new.revision_id
+            and routine_id = new.routine_id and changes = new.changes)
+        """,
+    ).ignorable(),
   ]
 }

@@ -606,6 +606,42 @@ test "the database refuses to alter a revision, or to part its approval from its
   })
 }
 
+// Approves a revision by hand, with a version of this routine that lacks the change at `omitted`,
+// if there is one.
+fn forge_approval(revision: Int, routine: Int, omitted: Int, status: Str = "approved") {
+  with db.Pool = db.new_pool(), db.Db = test_db.of_scene() {
+    db.transaction(tx => {
+      tx.execute("""
+        insert into routine_version
+          (team_id, routine_id, version, made_by, revision_id, tempo, min_spacing, top_speed, changes)
+        select team_id, {routine}, 99, proposed_by, id, 120, 50, 300, changes - {omitted}::int
+        from revision where id = {revision}
+        """)
+      tx.execute(
+        "update revision set status = {status}, decided_by = proposed_by where id = {revision}"
+      )
+    })
+  }
+}
+
+test "the database refuses to rewrite history, or to record anything but the whole revision" {
+  with_server(() => {
+    troupe = add_troupe()
+    (id, other) = (add_duet(troupe), add_duet(troupe))
+    moves = [at(troupe.ann, 8, 0, 0), removal(troupe.bo, 0)]
+    revision = propose(troupe.captain, id, moves).int_at("id")
+    expect forge_approval(revision, other, 2) fails _
+    expect forge_approval(revision, id, 1) fails _
+    expect forge_approval(revision, id, 2, "declined") fails _
+    expect forge_approval(revision, id, 2) succeeds
+
+    with db.Pool = db.new_pool(), db.Db = test_db.of_scene() {
+      expect db.execute("update routine_version set changes = '[]' where version = 1") fails _
+      expect db.execute("delete from routine_version where version = 1") fails _
+    }
+  })
+}
+
 // ## Pending moves
 
 // One line for each revision on the page.
