@@ -75,6 +75,15 @@ test "only the admin adds a team, and the admin is on none" {
   })
 }
 
+test "the admin replaces one choreographer's token, and nobody else's" {
+  with_server(() => {
+    teams = ["Comets", "Rockets", "Stars"].map(name => add_team(name))
+    token = admin().post("/choreographers/{teams[1].id}/token", "").text_at("token")
+    expect with_token("found", token).get("/me").int_at("id") == teams[1].id
+    expect teams.map(it => it.client.get("/me").status()) == [200, 401, 200]
+  })
+}
+
 test "only a choreographer hands out tokens, and a replaced or revoked one stops working" {
   with_server(() => {
     Troupe { choreographer, captain, ann, bo } = add_troupe()
@@ -265,6 +274,12 @@ test "new limits are refused if the routine as it stands would break them" {
 
     expect choreographer.client.patch(path, `{"tempo":180,"min_spacing":400}`).status() == 200
     expect ann.client.get("/routines/{id}").json_at("limits") == limits(180, 400)
+
+    // A limit that's left out stays as it is.
+    expect choreographer.client.patch(path, `{"top_speed":500}`).json_at("limits")
+      == limits(180, 400, 500)
+    expect choreographer.client.patch(path, `{"tempo":60}`).json_at("limits")
+      == limits(60, 400, 500)
   })
 }
 
@@ -585,6 +600,21 @@ test "each change that's made is a version, and one that's refused isn't" {
     expect captain.client.get("{path}/2").json_at("changes") == "[{at(ann, 8, 0, 0)}]"
     expect captain.client.get("{path}/4").status() == 404
     expect ann.client.get("{path}/2").status() == 403
+  })
+}
+
+test "a decision and its version name whoever made it" {
+  with_server(() => {
+    troupe = add_troupe()
+    (Troupe { choreographer, captain, .. }, id) = (troupe, add_duet(troupe))
+    (rivals, second) =
+      (propose_rivals(troupe, id), add_member(choreographer, "Two", "choreographer"))
+    expect decide(second, rivals[0], "approve").int_at("decided_by") == second.id
+    expect decide(captain, rivals[1], "withdraw").int_at("decided_by") == captain.id
+
+    versions = captain.client.get("/routines/{id}/versions")
+    expect versions.int_at("items.1.made_by") == choreographer.id
+    expect versions.int_at("items.2.made_by") == second.id
   })
 }
 

@@ -66,6 +66,13 @@ pub fn Floor.sprints_on(self, dancer: Int, count: Int) -> Bool {
   dot(step, step) * @tempo.pow(2) > (@top_speed * 60 * fine).pow(2)
 }
 
+// In centimeters a second, from this count to the next.
+pub fn Floor.speed(self, dancer: Int, count: Int) -> F64 {
+  track = @track(dancer)
+  step = minus(track[count + 1], track[count])
+  F64(dot(step, step)).sqrt() / F64(fine) * F64(@tempo) / 60.0
+}
+
 // From this count to the next, one dancer sees the other cross a line segment.
 fn Floor.crowd_on(self, first: Int, second: Int, count: Int) -> Bool {
   (a, b, least) = (@track(first), @track(second), (@min_spacing * fine).pow(2))

@@ -87,6 +87,7 @@ fn expect_verdict(reply: Reply, floor: Floor, success: Int = 200) -> Text {
   if code == "too_fast" {
     (from, to) = (reply.int_at("count"), reply.int_at("until_count"))
     expect from < to and every count in from..to { floor.sprints_on(first, count) }
+    expect (fields.at("speed").float() - floor.speed(first, from)).abs() < 0.001
   } else {
     // Rounding the moment moves a pair of these dancers by less than a quarter of a centimeter.
     distance = fields.at("distance").float()

@@ -105,6 +105,11 @@ def largest(choreographer, captain, dancers):
     assert stored == proposal["changes"]
     assert call(200, captain, "GET", f"{routine}/versions/3")["changes"] == proposal["changes"]
 
+    # A dancer who leaves a full routine makes room for another in the same change.
+    leaving = [{**change, "spot": None} for change in stored if change["dancer_id"] == cast[0]]
+    swap = {"changes": leaving + [at(dancers[200], 0, -9700, -9700)]}
+    call(200, choreographer, "POST", f"{routine}/placements", swap)
+
 
 def main():
     team = call(201, ADMIN, "POST", "/teams", {"name": "Comets", "choreographer": "Cho"})
