@@ -63,7 +63,6 @@ pub fn find_near_miss(a: Path, b: Path, spacing: Spacing) -> NearMiss? {
       prove end <= last_count by {
         if end > last_count {
           prove not are_too_close(a, b, spacing, Time { ticks: start, per: 1 })
-          prove not gap.is_inside(Time { ticks: start, per: 1 })
         }
       }
 

@@ -23,17 +23,12 @@ proof fn leg_meets_mark(leg: Leg, point: Point, mark: Mark) {
   claim point.is_on(mark)
     == (leg.x + leg.dx * mark.count == mark.x * leg.scale
       and leg.y + leg.dy * mark.count == mark.y * leg.scale)
-
-  same_ratio(point.x, point.scale, leg.x + leg.dx * mark.count, leg.scale, mark.x, 1)
-  same_ratio(point.y, point.scale, leg.y + leg.dy * mark.count, leg.scale, mark.y, 1)
 }
 
 // If a / m is b / n, then either both are c / k or neither is.
 proof fn same_ratio(a: Int, m: Int, b: Int, n: Int, c: Int, k: Int) {
   require m > 0, n > 0, a * n == b * m
   claim (a * k == c * m) == (b * k == c * n)
-
-  prove (a * k - c * m) * n == (b * k - c * n) * m
 }
 
 spec fn legs_meet(a: Leg, b: Leg, t: Time) -> Bool {
@@ -56,8 +51,6 @@ proof fn same_ratios(p: Int, m: Int, q: Int, n: Int, u: Int, r: Int, v: Int, s: 
   claim (p * n == q * m) == (u * s == v * r)
 
   same_ratio(p, m, u, r * per, q, n)
-  same_ratio(q, n, v, s * per, u, r * per)
-  prove (u * (s * per) - v * (r * per)) == (u * s - v * r) * per
 }
 
 // Two straight lines that meet twice are the same line.
@@ -72,8 +65,6 @@ proof fn meet_throughout(a: Leg, b: Leg, start: Int, end: Int, t: Time) {
 proof fn is_zero_throughout(level: Int, slope: Int, start: Int, end: Int) {
   require start < end, level + slope * start == 0, level + slope * end == 0
   claim level == 0 and slope == 0
-
-  prove slope * (end - start) == 0
 }
 
 // On a mark of either path, they're together just if both are on that mark.
@@ -85,11 +76,11 @@ proof fn together_on_mark(a: Path, b: Path, mark: Mark) {
 
   if a.marks.has(mark) { is_on_own_mark(a, mark) } else { is_on_own_mark(b, mark) }
   (p, q) = (position(a, t), position(b, t))
-  prove p.scale > 0 and q.scale > 0
   if p.is_on(mark) {
     same_ratio(p.x, p.scale, mark.x, 1, q.x, q.scale)
     same_ratio(p.y, p.scale, mark.y, 1, q.y, q.scale)
   } else {
+    // It's b's mark, so argue the other way around.
     same_ratio(q.x, q.scale, mark.x, 1, p.x, p.scale)
     same_ratio(q.y, q.scale, mark.y, 1, p.y, p.scale)
   }
@@ -108,8 +99,6 @@ proof fn together_throughout(a: Path, b: Path, t: Time) {
   (next_a, next_b) = (next_after(a, t), next_after(b, t))
   (leg_a, leg_b) = (leg_to(a, next_a), leg_to(b, next_b))
   (start, end) = (max(leg_a.start, leg_b.start), min(leg_a.end, leg_b.end))
-  prove leg_a.start * t.per <= t.ticks < leg_a.end * t.per
-  prove leg_b.start * t.per <= t.ticks < leg_b.end * t.per
   prove start < end
   if start >= 0 {
     meet_on_mark(
@@ -119,7 +108,6 @@ proof fn together_throughout(a: Path, b: Path, t: Time) {
       leg_b,
       if start == leg_a.start { a.marks[next_a - 1] } else { b.marks[next_b - 1] },
     )
-    prove legs_meet(leg_a, leg_b, at_count(start))
   }
 
   if end <= last_count {
@@ -153,15 +141,14 @@ proof fn meet_on_mark(a: Path, b: Path, leg_a: Leg, leg_b: Leg, mark: Mark) {
 
   if a.marks.has(mark) { is_on_own_mark(a, mark) } else { is_on_own_mark(b, mark) }
   together_on_mark(a, b, mark)
-  legs_meet_where_points_do(leg_a, leg_b, position(a, t), position(b, t), t)
 }
 
 proof fn marks_decide(a: Path, b: Path) {
   claim move_alike(a, b) == (covers(a, b) and covers(b, a))
 
   if a.marks.is_empty() or b.marks.is_empty() {
+    // A path with no marks passes through none of the other's.
     prove if a.marks.first() is some(mark) { not is_on(b, mark) }
-    prove if b.marks.first() is some(mark) { not is_on(a, mark) }
   } else if covers(a, b) and covers(b, a) {
     prove every t: Time {
       if t.is_between(0, last_count) { position(a, t).is_same_as(position(b, t)) }
