@@ -10,6 +10,8 @@
   the revision stays pending, so it can be approved once the way is clear, or declined.
 - **Does "across all routines" go beyond one team?** Here it doesn't. A token belongs to one member of
   one team, so someone who works with two teams has two tokens.
+- **May a team learn how busy the others are?** Here it can. Members, routines and revisions are numbered
+  across all teams, so the gaps in a team's ids show how many the others have added, though not what.
 
 ## Rules that must always hold
 1. No two dancers in a routine are ever closer than its minimum spacing, on a count or between counts.
@@ -19,6 +21,7 @@
 5. A revision is applied whole and once, or not at all.
 6. Only a choreographer changes a routine. A captain's revision moves nobody until it's approved.
 7. A dancer sees no path but their own, and nobody sees or changes anything of another team's.
+8. A change to one routine alters no other, and what's shown for a routine is its own.
 
 ## Other rules
 - Exactly the minimum spacing, and exactly the top speed, are allowed.
@@ -32,6 +35,7 @@
   there. But if that placement has gone by the time of approval, the rest of the revision still applies.
 - A revision "moves" a dancer who'd be somewhere else at some instant, or would join or leave the routine.
   A pending one that moves nobody is listed with no dancers, and one that's now unsafe is still listed.
+- A dancer can tell from a routine's `version` that it has changed, even if their own path hasn't.
 - Any member can be placed, whatever their role. Only captains propose, since choreographers needn't.
 - Someone leaves by having their token revoked. Their name, placements and pending revisions stay.
 - A choreographer can't change their own role or revoke their own token, so a team always keeps one.

@@ -80,24 +80,58 @@ the middle of the floor, from -10,000 to 10,000. `tempo` is counts a minute, fro
 holds up to 200 dancers and 10,000 placements, and replacing all of those takes about half a second.
 
 ## What's proved, and what's only tested
-**Proved,** for every chart, in exact arithmetic:
-- In a chart that passes the check, no two dancers are closer than the spacing at any fraction of any
-  count, and no move is faster than the top speed.
-- When the check finds a hazard, the dancers that it names really are too close at the instant that it
-  found, or too fast on that move. Rounding that instant and wording the reply are only tested.
-- Applying a list of changes to a chart makes all of them, and alters nothing else.
+The numbers in brackets are those of the rules in NOTES.md.
 
-**Checked by the compiler:** one function writes placements, and it needs a choreographer and a chart
-that has passed the check.
+**Proved,** for every chart, in exact arithmetic that never overflows:
+- A chart passes the check just when no two dancers are closer than the spacing at any fraction of any
+  count, and no move is faster than the top speed. One that passes is only refused for its size. [1, 2]
+- When the check finds a hazard, the dancers that it names really are too fast on that move, or too
+  close at the instant that it found, which is from count 0 to 10,000. [3]
+- Applying a list of changes to a chart makes all of them, and alters nothing else. [5]
+- The dancers that some changes are said to move are just those who'd be somewhere else at some instant,
+  or would join or leave the routine.
+- A chart that's built from rows has just their placements. The rows that are picked to be deleted and
+  added turn the old chart into the new one, and each added row is for the same routine.
+
+**Proved of the calls that routes make:**
+- Every change starts from the routine and the chart that were read in its own transaction. What's handed
+  on to be saved is that chart with all of the changes made, and it has passed the check. The history is
+  handed the same changes. [1, 2, 4, 5]
+- Approving a revision rechecks and makes all of its own changes, in its own routine and under that
+  routine's present limits, before it's marked approved in the same transaction. [4, 5]
+- The changes that are kept for a proposal are the ones that passed the check.
+
+The proofs stop at the SQL, since they can't see what a statement does, and before a reply is put
+together. They assume that the library for big integers has stack enough to multiply two of 128 bits.
+
+**Checked by the compiler:** one function writes placements or alters a routine's limits, and it needs a
+choreographer and a chart that has passed the check. The route that adds a routine may also write to the
+table of routines. A statement only gets its caller's team's rows, unless it's the admin's or looks up a
+token, and gets placements and versions for one routine at a time. The conditions that pick those rows,
+in src/access.stet, are only tested. [6, 7, 8]
+
+**Checked on every change, as it runs:** the routine is read back after it's saved. Unless its limits and
+placements are just those of the chart that passed the check, the request fails with 500 and saves
+nothing. That takes about 20 ms for the largest routine. It doesn't look at other routines, and another
+program's writes to the database aren't checked for hazards. [1, 2, 5]
 
 **Checked by the database at each commit:** a revision is marked approved if and only if the history has
-a version for it, it has at most one, its changes are never edited, and its decision is final.
+a version for it. It has at most one, which has its routine and all of its changes. Its changes are never
+edited, and its decision is final. No version is ever edited or deleted. [5]
 
 **Only tested:**
-- That the chart which is checked is the stored one with the changes made, and is what's then saved.
-- That a team's changes take turns, so approvals that arrive together can't collide. Two real servers race.
-- That an approval is applied whole or not at all, through simulated crashes, outages and lost replies.
-- Who may see and change what, on every route.
-- Which dancers a pending revision would move.
-- That the check's arithmetic has room for the largest numbers. An overflow would fail the request with
-  500, and save nothing.
+- That statements read and write the right rows, so that a team's routines stay apart, and that replies
+  say what was found. Random requests to three routines are compared with a plain model, in
+  src/season.tests. That covers each verdict, the tables, the history and `/pending-moves`. [8]
+- A rejection's words and numbers, and that its instant is the closest in the first stretch where the pair
+  is too close. The count that's sent is rounded to a thousandth, so a pair that's only too close for less
+  time than that may be clear at the rounded count. [3]
+- That a team's changes take turns, so those that arrive together can't collide. Approvals, placements,
+  limits and decisions race in simulation, and two real servers race to approve. [4]
+- That an approval is applied whole or not at all, through simulated crashes, outages and lost replies, and
+  that a write isn't done twice for one `Idempotency-Key`. [5]
+- Who may see and change what, on every route. [6, 7]
+- That no reply to a dancer depends on where others go or on a pending revision, and that none to another
+  team depends on an approval. Each is played in two worlds that differ in just that. Timing isn't
+  compared, and ids do give away some counts (see NOTES.md). [7]
+- The limits on a routine's size, at their edges, through the built server.
