@@ -5,7 +5,7 @@ import sql
 import tasks
 import server/access_test { Customer }
 import server/db { Schema }
-import server/scenarios { Reply, TestClient, anonymous, as_user }
+import server/scenarios { Reply, TestClient, anonymous, as_user, wait }
 import server/test_db
 import server/two_worlds
 
@@ -94,6 +94,27 @@ test "only a choreographer hands out tokens, and a replaced or revoked one stops
     expect choreographer.client.delete("/members/{bo.id}/token").status() == 204
     expect bo.client.get("/me").status() == 401
     expect captain.client.get("/members").int_at("items.size") == 4
+  })
+}
+
+// The server signs a caller in when their headers arrive, and then waits for the body. It only
+// looks at the token again if that takes a few seconds.
+fn slowly(by: Person) -> TestClient { by.client.with_slow_body(500ms) }
+
+test "a thief can't take an account back with a request that began before its token was replaced" {
+  with_server(() => {
+    thief = add_team("Comets")
+    replies = tasks.map_index(2, i => {
+      if i == 0 {
+        return slowly(thief).post("/members/{thief.id}/token", "\{}")
+      }
+
+      wait(100ms)
+      admin().post("/choreographers/{thief.id}/token", "")
+    })
+
+    expect replies[0].status() == 401
+    expect with_token("owner", replies[1].text_at("token")).get("/me").int_at("id") == thief.id
   })
 }
 
