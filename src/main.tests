@@ -5,7 +5,7 @@ import sql
 import tasks
 import server/access_test { Customer }
 import server/db { Schema }
-import server/scenarios { Reply, TestClient, anonymous, as_user, wait }
+import server/scenarios { Reply, TestClient, anonymous, as_user, fill_in_path, served_routes, wait }
 import server/test_db
 import server/two_worlds
 
@@ -115,6 +115,68 @@ test "a thief can't take an account back with a request that began before its to
 
     expect replies[0].status() == 401
     expect with_token("owner", replies[1].text_at("token")).get("/me").int_at("id") == thief.id
+  })
+}
+
+// Each route that takes a member's token, with 1 for its ids.
+fn member_routes() -> List<(Text, Text)> {
+  others = ["/healthz", "/teams", "/choreographers/:id/token"]
+  served_routes()
+    .filter(((_, pattern)) => not others.has(pattern))
+    .map(((method, pattern)) => (method, fill_in_path(pattern, ["1"])[0]))
+}
+
+type TokenEnd = replaced | replaced_by_admin | revoked | revoked_and_reissued
+
+fn end_token(how: TokenEnd, by: Person, of: Person) {
+  if how is :revoked | :revoked_and_reissued {
+    expect by.client.delete("/members/{of.id}/token").status() == 204
+  }
+
+  if how is :replaced | :revoked_and_reissued {
+    expect by.client.post("/members/{of.id}/token", "").status() == 201
+  }
+
+  if how is :replaced_by_admin {
+    expect admin().post("/choreographers/{of.id}/token", "").status() == 201
+  }
+}
+
+test "no route serves a token that ended while the request was arriving" {
+  how = each(TokenEnd.all)
+  with_server(() => {
+    troupe = add_troupe()
+    _ = propose_rivals(troupe, add_duet(troupe))
+    for (method, path) in member_routes() {
+      thief = add_member(troupe.choreographer, "Thief", "choreographer")
+      _ = tasks.map_index(2, i => {
+        if i == 0 {
+          expect (method, path, slowly(thief).call(method, path, "\{}").status())
+            == (method, path, 401)
+        } else {
+          wait(100ms)
+          end_token(how, troupe.choreographer, thief)
+        }
+      })
+    }
+  })
+}
+
+// Whichever waits for the other's turn, the thief's request is refused or comes first.
+test "a replaced token's owner ends up with the account, however a thief's request races it" {
+  is_by_admin = each(false, true)
+  with_server(() => {
+    first = add_team("Comets")
+    thief = add_member(first, "Thief", "choreographer")
+    replies = simulate(only: [], () => tasks.map_index(2, i => match i {
+      0 if is_by_admin => admin().post("/choreographers/{thief.id}/token", "")
+      0 => first.client.post("/members/{thief.id}/token", "")
+      else => thief.client.post("/members/{thief.id}/token", "")
+    }))
+
+    expect with_token("owner", replies[0].text_at("token")).get("/me").status() == 200
+    expect replies[1].status() == 401
+      or with_token("thief", replies[1].text_at("token")).get("/me").status() == 401
   })
 }
 
