@@ -22,6 +22,7 @@
 6. Only a choreographer changes a routine. A captain's revision moves nobody until it's approved.
 7. A dancer sees no path but their own, and nobody sees or changes anything of another team's.
 8. A change to one routine alters no other, and what's shown for a routine is its own.
+9. Once a token has been replaced or revoked, it changes nothing, even by a request that had already begun.
 
 ## Other rules
 - Exactly the minimum spacing, and exactly the top speed, are allowed.

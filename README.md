@@ -131,6 +131,8 @@ edited, and its decision is final. No version is ever edited or deleted. [5]
 - That an approval is applied whole or not at all, through simulated crashes, outages and lost replies, and
   that a write isn't done twice for one `Idempotency-Key`. [5]
 - Who may see and change what, on every route. [6, 7]
+- That every route refuses a token that's replaced or revoked while its request is arriving, and that
+  a replacement can't be undone by a request that races it. [9]
 - That no reply to a dancer depends on where others go or on a pending revision, and that none to another
   team depends on an approval. Each is played in two worlds that differ in just that. Timing isn't
   compared, and ids do give away some counts (see NOTES.md). [7]

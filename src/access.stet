@@ -21,23 +21,34 @@ pub const admin_role = 1
 
 const member_prefix: Literal = "member/"
 
+// Whose token a request came with, and for a member, which token it was.
+pub type Bearer { account: Text, token_hash: [u8; 32]? = none }
+
 data TokenOwner is Row { id: Int }
 
 // The admin's token is a setting. Every other is stored, as its hash.
-pub fn sign_in(request: http.SignInRequest, admin_token: keys.Key) -> auth.SignIn<Text> {
+pub fn sign_in(request: http.SignInRequest, admin_token: keys.Key) -> auth.SignIn<Bearer> {
   proof = auth.verify_key("ADMIN_TOKEN", request.bearer(), admin_token) catch e {
     return auth.key_unavailable(e)
   }
 
   if proof is not none {
-    return auth.by_proof_lookup(proof, _ => :found("admin", admin_role))
+    return auth.by_proof_lookup_with_id(
+      proof,
+      _ => :found(Bearer { account: "admin" }, admin_role),
+      account_of,
+    )
   }
 
-  auth.by_hash(request.bearer(), hash => {
-    owner = Members.whole().find_by_token<TokenOwner>("token_hash", hash) else return :unknown
-    :found("{member_prefix}{owner.id}", 0)
-  })
+  auth.by_hash_with_id(request.bearer(), find_member, account_of)
 }
+
+fn find_member(take token_hash: [u8; 32]) -> auth.LookupResult<Bearer> {
+  owner = Members.whole().find_by_token<TokenOwner>("token_hash", token_hash) else return :unknown
+  :found(Bearer { account: "{member_prefix}{owner.id}", token_hash }, 0)
+}
+
+fn account_of(bearer: Bearer) -> Text { bearer.account }
 
 // ## Callers
 // A handler's first parameter is one of these types, or Staff for the admin.
@@ -60,38 +71,45 @@ pub check Choreographer { pub readonly member: Member }
 pub fn Captain.lead(self) -> Lead { Lead { member: @member } }
 pub fn Choreographer.lead(self) -> Lead { Lead { member: @member } }
 
-// In a change, this waits for the team's lock, and reads the caller's role once it has that.
-fn admit_member(edit tx: Tx, by: SignedIn<Text>, roles: [Role]) -> Member {
+// In a change, this waits for the team's lock. The caller's token or role may have changed since
+// they signed in, so it reads both once it has that.
+fn admit_member(edit tx: Tx, by: SignedIn<Bearer>, roles: [Role]) -> Member {
+  token_hash = by.id.token_hash else fail error.forbidden()  // The admin is on no team.
   found = Members.tenant_of_row(edit tx, by.owner(), "true") else fail error.forbidden()
   (team, seat) = Members.admit_in(edit tx, by.owner(), found.id)
+  holder = tx.one<Int>("select id from {Members.readable(team)} where token_hash = {token_hash}")
+  if holder != some(seat.id.value) {
+    fail error.new(401, "That token has been replaced or revoked.")
+  }
+
   if not roles.has(seat.role) { fail error.forbidden() }
   Member { team, id: seat.id, role: seat.role }
 }
 
-pub Member is verbs.Caller<Text> {
+pub Member is verbs.Caller<Bearer> {
   checks = ["member"]
-  fn admit(take by: SignedIn<Text>, _given: (), edit tx: Tx) -> Member {
+  fn admit(take by: SignedIn<Bearer>, _given: (), edit tx: Tx) -> Member {
     admit_member(edit tx, by, Role.all)
   }
 }
 
-pub Lead is verbs.Caller<Text> {
+pub Lead is verbs.Caller<Bearer> {
   checks = ["member", "not dancer"]
-  fn admit(take by: SignedIn<Text>, _given: (), edit tx: Tx) -> Lead {
+  fn admit(take by: SignedIn<Bearer>, _given: (), edit tx: Tx) -> Lead {
     Lead { member: admit_member(edit tx, by, [:captain, :choreographer]) }
   }
 }
 
-pub Captain is verbs.Caller<Text> {
+pub Captain is verbs.Caller<Bearer> {
   checks = ["member", "not dancer", "not choreographer"]
-  fn admit(take by: SignedIn<Text>, _given: (), edit tx: Tx) -> Captain {
+  fn admit(take by: SignedIn<Bearer>, _given: (), edit tx: Tx) -> Captain {
     Captain { member: admit_member(edit tx, by, [:captain]) }
   }
 }
 
-pub Choreographer is verbs.Caller<Text> {
+pub Choreographer is verbs.Caller<Bearer> {
   checks = ["member", "not dancer", "not captain"]
-  fn admit(take by: SignedIn<Text>, _given: (), edit tx: Tx) -> Choreographer {
+  fn admit(take by: SignedIn<Bearer>, _given: (), edit tx: Tx) -> Choreographer {
     Choreographer { member: admit_member(edit tx, by, [:choreographer]) }
   }
 }
@@ -121,7 +139,6 @@ Members is tables.Admits {
   Row = Seat
   member_column = "id"
   id_prefix = member_prefix
-  admits_if = "token_hash is not null"
 }
 
 pub Members is row_ids.Table {
@@ -175,11 +192,11 @@ Versions is tables.OfTenant {
 // ## What the admin may reach
 
 // Returns the new team's members, of whom there are none yet.
-pub fn add_team(_admin: Staff<Text>, edit tx: Tx, name: Str) -> sql.Writable<Members> {
+pub fn add_team(_admin: Staff<Bearer>, edit tx: Tx, name: Str) -> sql.Writable<Members> {
   Members.writable(Teams.add_tenant(edit tx, "name = {name}"))
 }
 
-pub fn all_choreographers(admin: Staff<Text>) -> sql.Writable<Members, sql.Everyone> {
+pub fn all_choreographers(admin: Staff<Bearer>) -> sql.Writable<Members, sql.Everyone> {
   Members.whole().for_staff(admin).where("role = {Role.choreographer}")
 }
 

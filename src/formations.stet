@@ -4,7 +4,7 @@ import server/db { Tx }
 import server/http
 import server/row_ids { Id }
 import server/verbs { Verbs }
-import ./access { Choreographer, Lead, Member, Routines }
+import ./access { Bearer, Choreographer, Lead, Member, Routines }
 import ./book
 import ./changes { SentChanges }
 import ./charts { Limits }
@@ -12,7 +12,7 @@ import ./members { Named }
 import ./paths { Mark }
 import ./routines { Routine }
 
-pub fn add_routes(edit router: http.Router<Text>) {
+pub fn add_routes(edit router: http.Router<Bearer>) {
   router.query("GET /routines/:id/my-path", show_own_path)
   router.query("GET /routines/:id/chart", show_chart)
   router.with(book.checking, group => {

@@ -7,13 +7,13 @@ import server/db { Page, Tx }
 import server/http
 import server/row_ids { Id }
 import server/verbs { Verbs }
-import ./access { Choreographer, Lead, Members, Revisions, Routines }
+import ./access { Bearer, Choreographer, Lead, Members, Revisions, Routines }
 import ./changes { StoredChanges }
 import ./charts { Change, Limits }
 import ./members { Paging }
 import ./routines { Routine }
 
-pub fn add_routes(edit router: http.Router<Text>) {
+pub fn add_routes(edit router: http.Router<Bearer>) {
   router.query("GET /routines/:id/versions", list_versions)
   router.query("GET /routines/:id/versions/:number", show_version)
 }

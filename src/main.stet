@@ -48,7 +48,7 @@ claim before revisions.decide(_, _, _, id, status) inside db.change {
   }
 }
 
-fn add_routes(edit router: http.Router<Text>) {
+fn add_routes(edit router: http.Router<access.Bearer>) {
   teams.add_routes(edit router)
   members.add_routes(edit router)
   routines.add_routes(edit router)

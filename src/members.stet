@@ -9,9 +9,9 @@ import server/owned
 import server/row
 import server/row_ids { Id }
 import server/verbs { Verbs }
-import ./access { Choreographer, Member, Members, Role }
+import ./access { Bearer, Choreographer, Member, Members, Role }
 
-pub fn add_routes(edit router: http.Router<Text>) {
+pub fn add_routes(edit router: http.Router<Bearer>) {
   router.query("GET /me", show_me)
   router.query("GET /members", list_members)
   router.change("POST /members", add_member)

@@ -6,13 +6,13 @@ import server/http
 import server/row
 import server/row_ids { Id }
 import server/verbs { Verbs }
-import ./access { Choreographer, Members, Revisions, Routines }
+import ./access { Bearer, Choreographer, Members, Revisions, Routines }
 import ./book
 import ./changes { StoredChanges }
 import ./members { Named, Paging }
 import ./routines { Routine }
 
-pub fn add_routes(edit router: http.Router<Text>) {
+pub fn add_routes(edit router: http.Router<Bearer>) {
   router.with(book.checking, group => group.query("GET /pending-moves", list_pending_moves))
 }
 

@@ -7,13 +7,13 @@ import server/http { Created }
 import server/row
 import server/row_ids { Id }
 import server/verbs { Verbs }
-import ./access { Captain, Choreographer, Lead, Member, Members, Revisions, Routines }
+import ./access { Bearer, Captain, Choreographer, Lead, Member, Members, Revisions, Routines }
 import ./book
 import ./changes { SentChanges, StoredChanges }
 import ./members { Paging }
 import ./routines
 
-pub fn add_routes(edit router: http.Router<Text>) {
+pub fn add_routes(edit router: http.Router<Bearer>) {
   router.query("GET /routines/:id/revisions", list_revisions)
   router.query("GET /revisions/:id", show_revision)
   router.change("POST /revisions/:id/decline", decline)

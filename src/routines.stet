@@ -7,12 +7,12 @@ import server/http { Created }
 import server/row
 import server/row_ids { Id }
 import server/verbs { Verbs }
-import ./access { Choreographer, Member, Routines }
+import ./access { Bearer, Choreographer, Member, Routines }
 import ./charts { Limits }
 import ./history
 import ./members { Name, Paging }
 
-pub fn add_routes(edit router: http.Router<Text>) {
+pub fn add_routes(edit router: http.Router<Bearer>) {
   router.query("GET /routines", list_routines)
   router.change("POST /routines", add_routine)
   router.query("GET /routines/:id", find)

@@ -5,10 +5,10 @@ import server/db { Tx }
 import server/http { Created, Staff }
 import server/row_ids { Id }
 import server/verbs { Verbs }
-import ./access { Members }
+import ./access { Bearer, Members }
 import ./members { Name, NewMember }
 
-pub fn add_routes(edit router: http.Router<Text>) {
+pub fn add_routes(edit router: http.Router<Bearer>) {
   router.change("POST /teams", add_team)
 
   // A token is never stored, so a retry can't be sent the same one. It gets a new one.
@@ -18,14 +18,14 @@ pub fn add_routes(edit router: http.Router<Text>) {
 data NewTeam is Json { name: Name, choreographer: Name }
 data AddedTeam is Json { choreographer_id: Id<Members> }
 
-fn add_team(admin: Staff<Text>, edit tx: Tx, new: NewTeam) -> Created<AddedTeam> {
+fn add_team(admin: Staff<Bearer>, edit tx: Tx, new: NewTeam) -> Created<AddedTeam> {
   roster = access.add_team(admin, edit tx, new.name)
   first = members.add(edit tx, roster, NewMember { name: new.choreographer, role: :choreographer })
   Created(AddedTeam { choreographer_id: first.id })
 }
 
 // This gives a team's first choreographer their token, or replaces one that's lost.
-fn replace_token(admin: Staff<Text>, edit tx: Tx, id: Id<Members>) -> http.Response {
+fn replace_token(admin: Staff<Bearer>, edit tx: Tx, id: Id<Members>) -> http.Response {
   token = auth.new_token()
   tx.must_change(
     "update {access.all_choreographers(admin)} set token_hash = {token.hash} where id = {id}"
