@@ -111,6 +111,15 @@ def largest(choreographer, captain, dancers):
     call(200, choreographer, "POST", f"{routine}/placements", swap)
 
 
+def delay(choreographer, captain, dancers):
+    """The music gains a count at the start, so every placement of a full routine comes one later."""
+    routine, placed = add_routine(choreographer), wandering(dancers[:200], 0)["changes"]
+    call(200, choreographer, "POST", f"{routine}/placements", {"changes": placed})
+    removals = [{**change, "spot": None} for change in placed]
+    later = [{**change, "count": change["count"] + 1} for change in placed]
+    call(201, captain, "POST", f"{routine}/revisions", {"changes": removals + later})
+
+
 def main():
     team = call(201, ADMIN, "POST", "/teams", {"name": "Comets", "choreographer": "Cho"})
     token_path = f"/choreographers/{team['choreographer_id']}/token"
@@ -123,6 +132,7 @@ def main():
     dancers = [add(f"Dancer {i}", "dancer") for i in range(201)]
     race(choreographer, captain, dancers)
     largest(choreographer, captain, dancers)
+    delay(choreographer, captain, dancers)
 
 
 servers = [
