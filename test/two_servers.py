@@ -18,7 +18,7 @@ HTTP = urllib.request.build_opener(urllib.request.ProxyHandler({}))
 def send(token, method, path, body=None, server=0):
     request = urllib.request.Request(
         f"http://127.0.0.1:{PORTS[server]}{path}",
-        data=None if body is None else json.dumps(body).encode(),
+        data=None if body is None else json.dumps(body, indent=4).encode(),
         method=method,
         headers={"authorization": f"Bearer {token}", "content-type": "application/json"},
     )
@@ -82,6 +82,11 @@ def wandering(dancers, seed):
     ]}
 
 
+def placements_of(captain, routine):
+    paths = call(200, captain, "GET", f"{routine}/chart")["paths"]
+    return [at(path["dancer"]["id"], **mark) for path in paths for mark in path["placements"]]
+
+
 def largest(choreographer, captain, dancers):
     routine, cast = add_routine(choreographer), dancers[:200]
     call(200, choreographer, "POST", f"{routine}/placements", wandering(cast, 0))
@@ -100,8 +105,7 @@ def largest(choreographer, captain, dancers):
     assert [dancer["id"] for dancer in pending["dancers"]] == cast
 
     call(200, choreographer, "POST", f"/revisions/{revision}/approve")
-    paths = call(200, captain, "GET", f"{routine}/chart")["paths"]
-    stored = [at(path["dancer"]["id"], **mark) for path in paths for mark in path["placements"]]
+    stored = placements_of(captain, routine)
     assert stored == proposal["changes"]
     assert call(200, captain, "GET", f"{routine}/versions/3")["changes"] == proposal["changes"]
 
@@ -120,6 +124,32 @@ def delay(choreographer, captain, dancers):
     call(201, captain, "POST", f"{routine}/revisions", {"changes": removals + later})
 
 
+def draw_full_routine(rng, dancers, size):
+    """Returns 10,000 placements for a cast of this size, who each stand on a spot of their own."""
+    return [
+        at(dancer, count, -10_000, i * 50 - 10_000)
+        for i, dancer in enumerate(sorted(rng.sample(dancers, size)))
+        for count in sorted(rng.sample(range(10_001), 10_000 // size))
+    ]
+
+
+def rewrite(choreographer, captain, dancers):
+    """One request turns any routine that the limits allow into any other, by either route."""
+    rng, routine, before = random.Random(0), add_routine(choreographer), []
+    for turn, size in enumerate([200, 200, 1, 1, 20, 200, 0]):
+        after = draw_full_routine(rng, dancers, size)
+        kept = {(it["dancer_id"], it["count"]) for it in after}
+        gone = [it for it in before if (it["dancer_id"], it["count"]) not in kept]
+        changes = {"changes": after + [{**it, "spot": None} for it in gone]}
+        if turn % 2 == 0:
+            call(200, choreographer, "POST", f"{routine}/placements", changes)
+        else:
+            revision = call(201, captain, "POST", f"{routine}/revisions", changes)["id"]
+            call(200, choreographer, "POST", f"/revisions/{revision}/approve")
+        assert placements_of(captain, routine) == after
+        before = after
+
+
 def main():
     team = call(201, ADMIN, "POST", "/teams", {"name": "Comets", "choreographer": "Cho"})
     token_path = f"/choreographers/{team['choreographer_id']}/token"
@@ -132,6 +162,7 @@ def main():
     dancers = [add(f"Dancer {i}", "dancer") for i in range(201)]
     race(choreographer, captain, dancers)
     largest(choreographer, captain, dancers)
+    rewrite(choreographer, captain, dancers)
     delay(choreographer, captain, dancers)
 
 
