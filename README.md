@@ -77,7 +77,8 @@ pages of up to 100 `items`: pass its `next` as `?after=`. A write that's sent ag
 All numbers that you send are whole. Counts run from 0 to 10,000, and `x` and `y` are centimeters from
 the middle of the floor, from -10,000 to 10,000. `tempo` is counts a minute, from 1 to 1,000.
 `min_spacing` is in centimeters and `top_speed` in centimeters a second, each from 1 to 10,000. A routine
-holds up to 200 dancers and 10,000 placements, and replacing all of those takes about half a second.
+holds up to 200 dancers and 10,000 placements. A request may have 20,000 changes, in up to 4 MB, which is
+enough to replace all of those. That takes about a second.
 
 ## What's proved, and what's only tested
 The numbers in brackets are those of the rules in NOTES.md.
@@ -136,4 +137,5 @@ edited, and its decision is final. No version is ever edited or deleted. [5]
 - That no reply to a dancer depends on where others go or on a pending revision, and that none to another
   team depends on an approval. Each is played in two worlds that differ in just that. Timing isn't
   compared, and ids do give away some counts (see NOTES.md). [7]
-- The limits on a routine's size, at their edges, through the built server.
+- The limits on a routine's size, at their edges, through the built server, and that one request can
+  turn a full routine into any other.

@@ -15,8 +15,11 @@ import ./routines { Routine }
 pub const max_dancers = 200
 pub const max_placements = 10_000
 
-// For the routes that check a chart. These leave room for the largest.
-pub const checking = http.Options { max_body: 2_000_000, cpu: 5s }
+// Enough to remove every placement of a full routine, and add as many on other counts.
+pub const max_changes = 2 * max_placements
+
+// For the routes that check a chart. These leave room for the largest, even in indented JSON.
+pub const checking = http.Options { max_body: 200 * max_changes, cpu: 5s }
 
 pub fn load(caller: Lead, edit tx: Tx, routine: Routine) -> Chart {
   rows = tx.all<Position>("select * from {caller.positions(routine.id)} order by dancer_id, count")

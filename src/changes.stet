@@ -19,7 +19,7 @@ pub fn from_store(stored: StoredChanges) -> [Change] { stored.value.value }
 // The spot has to be sent, and is null for a removal. So forgetting it can't remove a placement.
 pub data SentChange is Json { dancer_id: Int, count: Count, spot: Spot?? }
 
-pub type SentChanges = List<SentChange> where 1 <= it.size <= book.max_placements
+pub type SentChanges = List<SentChange> where 1 <= it.size <= book.max_changes
 
 // Fails unless each is for one of the team's members, and for a count that no other is for, and
 // removes only a placement that the chart has.
