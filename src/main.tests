@@ -341,6 +341,26 @@ test "a rejection names the dancers and the moment, and changes nothing" {
   })
 }
 
+test "a rejection's numbers show the hazard, even if it's slight or brief" {
+  with_server(() => {
+    troupe = add_troupe()
+    (Troupe { choreographer, ann, bo, .. }, id) = (troupe, add_duet(troupe))
+    veer = place(choreographer, id, [at(bo, 8, 1_400, 1)])  // 300.0001 cm/s
+    expect veer.json_at("speed") == "300.001"
+
+    graze = place(choreographer, id, [at(bo, 0, -800, 49), at(bo, 16, 400, 51)])  // 49.99993 cm
+    expect graze.json_at("count") == "7.999" and graze.json_at("distance") == "49.999"
+
+    // At count 0.4, Bo is still 5 cm short of Ann.
+    slow = post_routine(choreographer, "Slow", limits(1, 1, 300)).int_at("id")
+    dash =
+      place(choreographer, slow, [at(ann, 0, 0, 0), at(bo, 0, -6_675, 0), at(bo, 1, 10_000, 0)])
+    expect dash.text_at("error")
+      == "Comets Ann and Comets Bo would be closer than 1 cm at count 0.4003."
+    expect dash.json_at("count") == "0.4003"
+  })
+}
+
 test "new limits are refused if the routine as it stands would break them" {
   with_server(() => {
     troupe = add_troupe()
