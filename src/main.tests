@@ -261,7 +261,7 @@ test "a choreographer adds a routine, which only their team sees" {
 
 // ## Placements
 
-fn at(dancer: Person, count: Int, x: Int, y: Int) -> Text {
+pub fn at(dancer: Person, count: Int, x: Int, y: Int) -> Text {
   spot = json.object().put("x", x).put("y", y)
   json.object().put("dancer_id", dancer.id).put("count", count).object("spot", spot).finish()
 }
