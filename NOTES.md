@@ -28,7 +28,8 @@
 - Exactly the minimum spacing, and exactly the top speed, are allowed.
 - A rejection names one hazard, which needn't be the earliest. Speeds are checked before spacing. For a
   collision, the moment is the pair's closest in the first stretch between placements where they're too
-  close, rounded to a thousandth of a count.
+  close. It's rounded to a thousandth of a count, or more finely if they'd be clear by then. A distance
+  or a speed is rounded to a thousandth, but never onto its limit.
 - A proposal is checked against the routine as it stands, without other pending revisions. An unsafe one
   isn't kept.
 - An approved revision overwrites whatever has since been placed for the same dancer and count.

@@ -87,7 +87,7 @@ The numbers in brackets are those of the rules in NOTES.md.
 - A chart passes the check just when no two dancers are closer than the spacing at any fraction of any
   count, and no move is faster than the top speed. One that passes is only refused for its size. [1, 2]
 - When the check finds a hazard, the dancers that it names really are too fast on that move, or too
-  close at the instant that it found, which is from count 0 to 10,000. [3]
+  close at the count that it names, even after rounding. That count is from 0 to 10,000. [3]
 - Applying a list of changes to a chart makes all of them, and alters nothing else. [5]
 - The dancers that some changes are said to move are just those who'd be somewhere else at some instant,
   or would join or leave the routine.
@@ -124,9 +124,9 @@ edited, and its decision is final. No version is ever edited or deleted. [5]
 - That statements read and write the right rows, so that a team's routines stay apart, and that replies
   say what was found. Random requests to three routines are compared with a plain model, in
   src/season.tests. That covers each verdict, the tables, the history and `/pending-moves`. [8]
-- A rejection's words and numbers, and that its instant is the closest in the first stretch where the pair
-  is too close. The count that's sent is rounded to a thousandth, so a pair that's only too close for less
-  time than that may be clear at the rounded count. [3]
+- A rejection's words and numbers as they're sent, and that its count is the closest in the first stretch
+  where the pair is too close. A count is only sent to 15 digits or so, which can miss a graze that lasts
+  under a hundred-billionth of a count. [3]
 - That a team's changes take turns, so those that arrive together can't collide. Approvals, placements,
   limits and decisions race in simulation, and two real servers race to approve. [4]
 - That an approval is applied whole or not at all, through simulated crashes, outages and lost replies, and

@@ -135,6 +135,8 @@ pub spec fn Chart.has_hazard(self, hazard: Hazard) -> Bool {
       and @paths.get(second) is some(b)
       and are_too_close(a, b, @limits.min_spacing, miss.at.time())
       and miss.at.time().is_between(0, last_count)
+      and are_too_close(a, b, @limits.min_spacing, miss.rounded.time())
+      and miss.rounded.time().is_between(0, last_count)
   }
 }
 

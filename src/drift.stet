@@ -1,7 +1,7 @@
 // Whether a point that moves in a straight line, at a steady pace, comes within a radius of the
 // origin. The point is one dancer as another sees them. Nothing is sampled or rounded.
 import big { Integer }
-import ./paths { last_count }
+import ./paths { Count, last_count }
 
 part proofs/drift
 
@@ -72,6 +72,36 @@ pub fn Drift.find_inside(self, start: Boundary, end: Boundary) -> Instant? {
 
   prove every t: Time { height(a, b, c, t) >= 0 } by { never_dips(a, b, c, t) }
   none
+}
+
+// Rounds a time at which the point is inside to a thousandth of a count, or as much more finely as
+// it takes to stay inside.
+pub fn Drift.round_inside(self, at: Instant, start: Count, end: Count) -> Instant {
+  require start <= end
+  claim result == at or (result.time().is_between(start, end) and @is_inside(result.time()))
+
+  for per in decimal_scales {
+    ticks = (at.count() * F64(per)).round().to_int_clamped(start * per, end * per)
+    if @is_inside_at(ticks, per) { return Instant { ticks, per } }
+  }
+
+  at
+}
+
+// An F64 holds 15 digits, and a count has up to four before its point.
+const decimal_scales: [Scale; 9] = [
+  1_000, 10_000, 100_000, 1_000_000, 10_000_000, 100_000_000, 1_000_000_000, 10_000_000_000,
+  100_000_000_000,
+]
+
+type Scale = Int where 1 <= it <= 100_000_000_000
+
+fn Drift.is_inside_at(self, ticks: Int, per: Scale) -> Bool {
+  claim result == @is_inside(Time { ticks, per })
+
+  (x, y) = (i128(@x) * per + i128(@dx) * ticks, i128(@y) * per + i128(@dy) * ticks)
+  radius = i128(@radius) * per
+  product(x, x).add(product(y, y)).compare(product(radius, radius)) < 0
 }
 
 fn product(first: i128, second: i128) -> Integer {

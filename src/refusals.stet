@@ -37,26 +37,33 @@ fn describe(caller: Member, edit tx: Tx, hazard: Hazard, limits: Limits) -> Refu
         dancers: [dancer],
         count: F64(move.from.count),
         until_count: move.to.count,
-        speed: to_thousandths(move.speed(limits.tempo)),
+        speed: round_over(move.speed(limits.tempo), limits.top_speed),
       }
     }
     :too_close(first_id, second_id, miss) => {
       first = members.named(caller, edit tx, first_id)
       second = members.named(caller, edit tx, second_id)
-      count = to_thousandths(miss.at.count())
+      count = miss.rounded.count()
       Refusal {
         error: "{first.name} and {second.name} would be closer than {limits.min_spacing} cm "
           + "at count {count}.",
         code: "too_close",
         dancers: [first, second],
         count,
-        distance: to_thousandths(miss.distance),
+        distance: round_under(miss.distance, limits.min_spacing),
       }
     }
   }
 }
 
-fn to_thousandths(n: F64) -> F64 { (n * 1000.0).round() / 1000.0 }
+// These round to a thousandth, but never onto the limit, since exactly that is allowed.
+fn round_over(n: F64, limit: Int) -> F64 {
+  max((n * 1000.0).round(), F64(limit) * 1000.0 + 1.0) / 1000.0
+}
+
+fn round_under(n: F64, limit: Int) -> F64 {
+  min((n * 1000.0).round(), F64(limit) * 1000.0 - 1.0) / 1000.0
+}
 
 // Makes the response for every failure.
 pub fn respond(request: http.Request, e: error.Error) -> http.Response {

@@ -27,8 +27,9 @@ pub spec fn keep_apart(a: Path, b: Path, spacing: Int) -> Bool {
   }
 }
 
-// The distance is in centimeters, and is only for people to read.
-pub data NearMiss { at: Instant, distance: F64 }
+// The dancers are closest `at` one instant, and still too close at `rounded`, which is the one that
+// a rejection names. The distance is in centimeters, and is only for people to read.
+pub data NearMiss { at: Instant, rounded: Instant, distance: F64 }
 
 // Walks the two paths together, one stretch at a time, where a stretch ends at each mark of either.
 // In the first stretch where the dancers are too close, returns when they're closest. Exactly the
@@ -37,6 +38,8 @@ pub fn find_near_miss(a: Path, b: Path, spacing: Spacing) -> NearMiss? {
   claim if result is none { keep_apart(a, b, spacing) }
   claim if result is some(miss) { are_too_close(a, b, spacing, miss.at.time()) }
   claim if result is some(miss) { miss.at.time().is_between(0, last_count) }
+  claim if result is some(miss) { are_too_close(a, b, spacing, miss.rounded.time()) }
+  claim if result is some(miss) { miss.rounded.time().is_between(0, last_count) }
 
   if a.marks.is_empty() or b.marks.is_empty() { return none }
 
@@ -66,7 +69,11 @@ pub fn find_near_miss(a: Path, b: Path, spacing: Spacing) -> NearMiss? {
         }
       }
 
-      return NearMiss { at, distance: gap.distance_at(at) / F64(leg_a.scale * leg_b.scale) }
+      return NearMiss {
+        at,
+        rounded: gap.round_inside(at, max(start, 0), end),
+        distance: gap.distance_at(at) / F64(leg_a.scale * leg_b.scale),
+      }
     }
 
     if leg_a.end == end { next_a += 1 }
