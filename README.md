@@ -100,7 +100,8 @@ The numbers in brackets are those of the rules in NOTES.md.
   handed the same changes. [1, 2, 4, 5]
 - Approving a revision rechecks and makes all of its own changes, in its own routine and under that
   routine's present limits, before it's marked approved in the same transaction. [4, 5]
-- The changes that are kept for a proposal are the ones that passed the check.
+- Placing or proposing hands on every change that was sent. Those that are kept for a proposal are the
+  ones that passed the check.
 
 The proofs stop at the SQL, since they can't see what a statement does, and before a reply is put
 together. They assume that the library for big integers has stack enough to multiply two of 128 bits.

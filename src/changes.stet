@@ -13,7 +13,12 @@ pub ChangeList is Json { is_saved = true }
 
 pub type StoredChanges = json.AsText<ChangeList>
 
-pub fn to_store(changes: [Change]) -> StoredChanges { json.AsText(ChangeList(copy changes)) }
+pub fn to_store(changes: [Change]) -> StoredChanges {
+  claim from_store(result) == changes
+
+  json.AsText(ChangeList(copy changes))
+}
+
 pub fn from_store(stored: StoredChanges) -> [Change] { stored.value.value }
 
 // The spot has to be sent, and is null for a removal. So forgetting it can't remove a placement.

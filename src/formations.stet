@@ -49,6 +49,14 @@ fn show_chart(caller: Lead, edit tx: Tx, id: Id<Routines>) -> WholeChart {
 data Placements is Json { changes: SentChanges }
 
 fn place(caller: Choreographer, edit tx: Tx, id: Id<Routines>, sent: Placements) -> Routine {
+  // All that was sent is made, and the limits stay as they are.
+  claim before book.revise(_, _, target, _, limits, made, _) {
+    last changes.read_for(_, _, asked, _) returned accepted
+      and asked == sent.changes
+      and made == accepted
+      and limits == target.limits
+  }
+
   routine = routines.find(caller.member, edit tx, id)
   current = book.load(caller.lead(), edit tx, routine)
   wanted = changes.read_for(caller.member, edit tx, sent.changes, current)

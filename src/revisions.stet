@@ -48,7 +48,13 @@ data Proposal is Json { note: Note = "", changes: SentChanges }
 
 // One that's unsafe in the routine as it stands isn't kept. Other pending ones don't count.
 fn propose(caller: Captain, edit tx: Tx, id: Id<Routines>, sent: Proposal) -> Created<Revision> {
-  // The changes that are kept are the ones that were checked.
+  // The changes that are kept are all that were sent, and the ones that were checked.
+  claim before changes.to_store(kept) {
+    last changes.read_for(_, _, asked, _) returned accepted
+      and asked == sent.changes
+      and kept == accepted
+  }
+
   claim before changes.to_store(kept) {
     last book.load returned current
       and last book.require_safe returned safe
