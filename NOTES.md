@@ -12,6 +12,17 @@
   one team, so someone who works with two teams has two tokens.
 - **May a team learn how busy the others are?** Here it can. Members, routines and revisions are numbered
   across all teams, so the gaps in a team's ids show how many the others have added, though not what.
+- **Should the tokens that a choreographer issued stop working when they leave?** Here they don't. A
+  choreographer sees each token that they issue, so a leaver can still act as any of those members, even
+  another choreographer, until that token is replaced. Nothing shows who issued which, so replace them all.
+  Ending them with their issuer would close that, but would sign out everyone they'd let in.
+- **May the admin enter a team?** Here they can, by issuing any choreographer's token, even a leaver's.
+  That's how a lost token is replaced. Otherwise a team that lost its last one would be shut out for good.
+- **Should approval overwrite a newer placement?** Here it does, with no warning, if the revision is for the
+  same dancer and count and the result is safe. The history keeps both. It could be refused as stale instead.
+- **Should a team have a quota?** Here it has none, so one team can fill the disk or slow the others. With
+  100 pending revisions of 10,000 changes each, 40 requests at once for `/pending-moves` held another team
+  up for 8 seconds. A limit on a team's open requests would help, but could refuse a large cast at rehearsal.
 
 ## Rules that must always hold
 1. No two dancers in a routine are ever closer than its minimum spacing, on a count or between counts.
@@ -32,7 +43,6 @@
   or a speed is rounded to a thousandth, but never onto its limit.
 - A proposal is checked against the routine as it stands, without other pending revisions. An unsafe one
   isn't kept.
-- An approved revision overwrites whatever has since been placed for the same dancer and count.
 - A request is refused if it has two changes for one dancer and count, or removes a placement that isn't
   there. But if that placement has gone by the time of approval, the rest of the revision still applies.
 - A revision "moves" a dancer who'd be somewhere else at some instant, or would join or leave the routine.
@@ -41,7 +51,6 @@
 - Any member can be placed, whatever their role. Only captains propose, since choreographers needn't.
 - Someone leaves by having their token revoked. Their name, placements and pending revisions stay.
 - A choreographer can't change their own role or revoke their own token, so a team always keeps one.
-- A choreographer sees each token that they issue, and so could act as that member. When one leaves,
-  replace the tokens that they issued.
+- A version's time is when its request began to wait for its turn, so order versions by their numbers.
 - Names have 1 to 100 characters and needn't be unique, and a note has up to 1,000.
-- Teams, members, routines, revisions and versions are never deleted or renamed, and have no quota.
+- Teams, members, routines, revisions and versions are never deleted or renamed.

@@ -71,8 +71,8 @@ A `too_fast` rejection has the dancer, the move's `count` and `until_count`, and
 | `GET /routines/:id/versions`, `…/versions/:number` | captain, choreographer | The history, or one version with its changes |
 
 A change places a dancer on a count, or with `"spot": null` removes that placement. A list comes in
-pages of up to 100 `items`: pass its `next` as `?after=`. A write that's sent again with the same
-`Idempotency-Key` header isn't done twice, apart from issuing a token.
+pages of up to 100 `items`: pass its `next` as `?after=`. A write that's sent again within a day, with
+the same `Idempotency-Key` header, isn't done twice, apart from issuing a token.
 
 All numbers that you send are whole. Counts run from 0 to 10,000, and `x` and `y` are centimeters from
 the middle of the floor, from -10,000 to 10,000. `tempo` is counts a minute, from 1 to 1,000.
