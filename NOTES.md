@@ -23,6 +23,8 @@
 - **Should a team have a quota?** Here it has none, so one team can fill the disk or slow the others. With
   100 pending revisions of 10,000 changes each, 40 requests at once for `/pending-moves` held another team
   up for 8 seconds. A limit on a team's open requests would help, but could refuse a large cast at rehearsal.
+  The slowest page found takes about 12 seconds alone: 100 revisions that each hand one dancer's 10,000
+  placements to another.
 
 ## Rules that must always hold
 1. No two dancers in a routine are ever closer than its minimum spacing, on a count or between counts.
@@ -47,6 +49,7 @@
   there. But if that placement has gone by the time of approval, the rest of the revision still applies.
 - A revision "moves" a dancer who'd be somewhere else at some instant, or would join or leave the routine.
   A pending one that moves nobody is listed with no dancers, and one that's now unsafe is still listed.
+- Each accepted change to a routine makes a new version, even if it alters nothing.
 - A dancer can tell from a routine's `version` that it has changed, even if their own path hasn't.
 - Any member can be placed, whatever their role. Only captains propose, since choreographers needn't.
 - Someone leaves by having their token revoked. Their name, placements and pending revisions stay.
