@@ -31,7 +31,7 @@ fn admin() -> TestClient { with_token("admin", admin_token) }
 pub data Person { id: Int, client: TestClient }
 pub data Troupe { choreographer: Person, captain: Person, ann: Person, bo: Person }
 
-fn add_team(name: Str) -> Person {
+pub fn add_team(name: Str) -> Person {
   body = json.object().put("name", name).put("choreographer", "{name} Cho").finish()
   id = admin().post("/teams", body).int_at("choreographer_id")
   token = admin().post("/choreographers/{id}/token", "").text_at("token")
