@@ -22,11 +22,11 @@ with Keys, KeyChecks = fake_keys()
 
 pub fn with_server(scene: fn()) { test_db.run(main, database.Migrations.steps, scene) }
 
-fn with_token(name: Str, token: Str) -> TestClient {
+pub fn with_token(name: Str, token: Str) -> TestClient {
   as_user(name).with_header("authorization", "Bearer {token}")
 }
 
-fn admin() -> TestClient { with_token("admin", admin_token) }
+pub fn admin() -> TestClient { with_token("admin", admin_token) }
 
 pub data Person { id: Int, client: TestClient }
 pub data Troupe { choreographer: Person, captain: Person, ann: Person, bo: Person }
@@ -126,9 +126,23 @@ fn member_routes() -> List<(Text, Text)> {
     .map(((method, pattern)) => (method, fill_in_path(pattern, ["1"])[0]))
 }
 
-type TokenEnd = replaced | replaced_by_admin | revoked | revoked_and_reissued
+type TokenEnd =
+  | replaced
+  | replaced_by_admin
+  | revoked
+  | revoked_and_reissued
+  | issuer_revoked
+  | issuer_demoted
 
-fn end_token(how: TokenEnd, by: Person, of: Person) {
+fn end_token(how: TokenEnd, by: Person, issuer: Person, of: Person) {
+  if how is :issuer_revoked {
+    expect by.client.delete("/members/{issuer.id}/token").status() == 200
+  }
+
+  if how is :issuer_demoted {
+    expect by.client.put("/members/{issuer.id}/role", `{"role":"captain"}`).status() == 200
+  }
+
   if how is :revoked | :revoked_and_reissued {
     expect by.client.delete("/members/{of.id}/token").status() == 204
   }
@@ -148,14 +162,15 @@ test "no route serves a token that ended while the request was arriving" {
     troupe = add_troupe()
     _ = propose_rivals(troupe, add_duet(troupe))
     for (method, path) in member_routes() {
-      thief = add_member(troupe.choreographer, "Thief", "choreographer")
+      issuer = add_member(troupe.choreographer, "Issuer", "choreographer")
+      thief = add_member(issuer, "Thief", "choreographer")
       _ = tasks.map_index(2, i => {
         if i == 0 {
           expect (method, path, slowly(thief).call(method, path, "\{}").status())
             == (method, path, 401)
         } else {
           wait(100ms)
-          end_token(how, troupe.choreographer, thief)
+          end_token(how, troupe.choreographer, issuer, thief)
         }
       })
     }
