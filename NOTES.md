@@ -12,10 +12,6 @@
   one team, so someone who works with two teams has two tokens.
 - **May a team learn how busy the others are?** Here it can. Members, routines and revisions are numbered
   across all teams, so the gaps in a team's ids show how many the others have added, though not what.
-- **Should the tokens that a choreographer issued stop working when they leave?** Here they don't. A
-  choreographer sees each token that they issue, so a leaver can still act as any of those members, even
-  another choreographer, until that token is replaced. Nothing shows who issued which, so replace them all.
-  Ending them with their issuer would close that, but would sign out everyone they'd let in.
 - **May the admin enter a team?** Here they can, by issuing any choreographer's token, even a leaver's.
   That's how a lost token is replaced. Otherwise a team that lost its last one would be shut out for good.
 - **Should approval overwrite a newer placement?** Here it does, with no warning, if the revision is for the
@@ -36,6 +32,9 @@
 7. A dancer sees no path but their own, and nobody sees or changes anything of another team's.
 8. A change to one routine alters no other, and what's shown for a routine is its own.
 9. Once a token has been replaced or revoked, it changes nothing, even by a request that had already begun.
+10. Once a choreographer is revoked or demoted, no other member's token that came from them until then does
+    anything, even in a change that had already begun.
+11. No revoking or demoting, even two at once, leaves a team without a choreographer who can sign in.
 
 ## Other rules
 - Exactly the minimum spacing, and exactly the top speed, are allowed.
@@ -53,7 +52,8 @@
 - A dancer can tell from a routine's `version` that it has changed, even if their own path hasn't.
 - Any member can be placed, whatever their role. Only captains propose, since choreographers needn't.
 - Someone leaves by having their token revoked. Their name, placements and pending revisions stay.
-- A choreographer can't change their own role or revoke their own token, so a team always keeps one.
+- A choreographer can't set their own role, though they'd keep their token. That gets `own_access` too.
+- Revoking a member who has no token still ends the tokens that come from them.
 - A version's time is when its request began to wait for its turn, so order versions by their numbers.
 - Names have 1 to 100 characters and needn't be unique, and a note has up to 1,000.
 - Teams, members, routines, revisions and versions are never deleted or renamed.

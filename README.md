@@ -74,6 +74,23 @@ A change places a dancer on a count, or with `"spot": null` removes that placeme
 pages of up to 100 `items`: pass its `next` as `?after=`. A write that's sent again within a day, with
 the same `Idempotency-Key` header, isn't done twice, apart from issuing a token.
 
+### Leaving, and handing a team over
+A token *comes from* the member who issued it, and from everyone that the token they used came from. That
+stays so when those earlier tokens are replaced, and holds when members replace their own. A token that
+the admin issues comes from nobody. **So does one issued before the server kept track of this,** so it
+won't end when its issuer leaves. After an upgrade, replace any that a leaver may have copied.
+
+- Revoking a member's token also ends every token that comes from them.
+- So does changing their role from choreographer to another, but they keep their own token.
+- Revoking and setting a role answer `{"signed_out": [{"id", "name"}]}`: everyone whose token that ended,
+  in order of id. They keep their roles, placements and revisions, and can be issued new tokens.
+- Revoking or demoting that would end the caller's own token gets 409 `own_access`, and changes nothing.
+- Replacing a token ends only that one.
+
+To hand a team over, the admin first issues the successor's token, by `POST /choreographers/:id/token`.
+With that, the successor revokes or demotes the leaver, and issues new tokens to those who were signed out.
+
+### Limits
 All numbers that you send are whole. Counts run from 0 to 10,000, and `x` and `y` are centimeters from
 the middle of the floor, from -10,000 to 10,000. `tempo` is counts a minute, from 1 to 1,000.
 `min_spacing` is in centimeters and `top_speed` in centimeters a second, each from 1 to 10,000. A routine
@@ -135,6 +152,9 @@ edited, and its decision is final. No version is ever edited or deleted. [5]
 - Who may see and change what, on every route. [6, 7]
 - That every route refuses a token that's replaced or revoked while its request is arriving, and that
   a replacement can't be undone by a request that races it. [9]
+- Which tokens end when a member is revoked or demoted, and that the team keeps a choreographer who can
+  sign in. Random requests are compared with a plain model, in src/leavers.tests. Removals race each other
+  and new tokens, and every route refuses a token whose issuer is removed as its request arrives. [10, 11]
 - That no reply to a dancer depends on where others go or on a pending revision, and that none to another
   team depends on an approval. Each is played in two worlds that differ in just that. Timing isn't
   compared, and ids do give away some counts (see NOTES.md). [7]

@@ -58,9 +58,15 @@ pub Role is Json
 pub Role is Row
 
 data Seat is Row { id: Id<Members>, role: Role }
+data StoredToken is Row { token_sources: List<Int> }
 
 // Anyone on a team.
-pub check Member { team: owned.TenantOf<Team>, pub readonly id: Id<Members>, role: Role }
+pub check Member {
+  team: owned.TenantOf<Team>,
+  pub readonly id: Id<Members>,
+  role: Role,
+  pub readonly token_sources: List<Int>,  // the members whom this request's token comes from
+}
 
 // A captain or a choreographer.
 pub check Lead { pub readonly member: Member }
@@ -77,13 +83,14 @@ fn admit_member(edit tx: Tx, by: SignedIn<Bearer>, roles: [Role]) -> Member {
   token_hash = by.id.token_hash else fail error.forbidden()  // The admin is on no team.
   found = Members.tenant_of_row(edit tx, by.owner(), "true") else fail error.forbidden()
   (team, seat) = Members.admit_in(edit tx, by.owner(), found.id)
-  holder = tx.one<Int>("select id from {Members.readable(team)} where token_hash = {token_hash}")
-  if holder != some(seat.id.value) {
-    fail error.new(401, "That token has been replaced or revoked.")
-  }
+  token = tx.one<StoredToken>("""
+    select token_sources from {Members.readable(team)}
+    where id = {seat.id} and token_hash = {token_hash}
+    """)
+    else fail error.new(401, "That token has been replaced or revoked.")
 
   if not roles.has(seat.role) { fail error.forbidden() }
-  Member { team, id: seat.id, role: seat.role }
+  Member { team, id: seat.id, role: seat.role, token_sources: token.token_sources }
 }
 
 pub Member is verbs.Caller<Bearer> {

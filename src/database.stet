@@ -140,5 +140,11 @@ pub Migrations is db.Schema {
             and routine_id = new.routine_id and changes = new.changes)
         """,
     ).ignorable(),
+
+    // The ids of the members whom a token comes from. Those issued before this come from nobody.
+    db.step(
+      "add_token_sources",
+      "alter table member add token_sources bigint[] not null default array[]::bigint[]",
+    ),
   ]
 }

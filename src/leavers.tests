@@ -2,9 +2,12 @@
 import json
 import keys
 import random
+import sql
 import tasks
 import server/scenarios { Reply }
-import ./main { Person, add_member, add_team, admin, fake_keys, with_server, with_token }
+import ./main {
+  Person, add_member, add_team, admin, fake_keys, with_old_rows, with_server, with_token,
+}
 
 with scenarios
 with Keys, keys.KeyChecks = fake_keys()
@@ -33,6 +36,92 @@ test "a choreographer who has left can't take over with a token that they issued
     _ = revoke(a, b)
     expect revoke(c, a).status() == 401
     expect statuses([a, b, c]) == [200, 401, 401]
+  })
+}
+
+fn signed_out(reply: Reply) -> List<Int> {
+  expect reply.status() == 200
+  json.parse(reply.body).at("signed_out").items().map(it => it.at("id").int())
+}
+
+// Choreographers A, B and C, and dancers P and Q. Q's token comes from all three, and P's from A.
+fn add_chain() -> (Person, Person, Person, Person, Person) {
+  a = add_team("Comets")
+  b = add_member(a, "B", "choreographer")
+  first_c = add_member(b, "C", "choreographer")
+  (c, p) = (holding(first_c, issue(first_c, first_c)), add_member(a, "P", "dancer"))
+  (a, b, c, p, add_member(c, "Q", "dancer"))
+}
+
+test "revoking a token ends those that come from its member, who can all be issued new ones" {
+  with_server(() => {
+    (a, b, c, p, q) = add_chain()
+    roster = a.client.get("/members").body
+    expect revoke(a, b).body
+      == `{"signed_out":[{"id":2,"name":"B"},{"id":3,"name":"C"},{"id":5,"name":"Q"}]}`
+    expect statuses([a, b, c, p, q]) == [200, 401, 401, 200, 401]
+    expect statuses([holding(q, issue(a, q))]) == [200]
+    expect a.client.get("/members").body == roster
+  })
+}
+
+test "a demoted choreographer keeps their own token, and no other that comes from them" {
+  with_server(() => {
+    (a, first_b, c, p, q) = add_chain()
+    b = holding(first_b, issue(first_b, first_b))
+    expect signed_out(set_role(a, b, "captain")) == [c.id, q.id]
+    expect b.client.get("/me").text_at("role") == "captain"
+    expect signed_out(revoke(a, p)) == [p.id]
+    expect signed_out(revoke(a, p)) == []
+  })
+}
+
+test "a successor needs a token from the admin to remove the choreographer who let them in" {
+  with_server(() => {
+    (a, b, c, p, q) = add_chain()
+    for refused in [revoke(b, a), set_role(b, a, "dancer")] {
+      expect refused.status() == 409 and refused.text_at("code") == "own_access"
+    }
+
+    expect statuses([a, b, c, p, q]) == [200, 200, 200, 200, 200]
+    expect a.client.get("/me").text_at("role") == "choreographer"
+
+    successor = holding(b, issue_by_admin(b))
+    expect statuses([a, c, p, q]) == [200, 200, 200, 200]
+    expect signed_out(revoke(successor, a)) == [a.id, c.id, p.id, q.id]
+    expect statuses([successor]) == [200]
+  })
+}
+
+test "a token can't be revoked, or a role set, for someone who isn't on the team" {
+  with_server(() => {
+    (a, rival) = (add_team("Comets"), add_team("Rockets"))
+    dancer = add_member(rival, "P", "dancer")
+    for stranger in [rival, Person { ..copy rival, id: 99 }] {
+      expect revoke(a, stranger).status() == 404 and set_role(a, stranger, "dancer").status() == 404
+    }
+
+    expect statuses([rival, dancer]) == [200, 200]
+  })
+}
+
+const earlier_team: Sql = """
+  insert into team (name) values ('Comets');
+  insert into member (team_id, name, role, token_hash)
+  values (1, 'A', 'choreographer', sha256(repeat('a', 64)::bytea)),
+    (1, 'B', 'choreographer', sha256(repeat('b', 64)::bytea)),
+    (1, 'C', 'choreographer', sha256(repeat('c', 64)::bytea))
+  """
+
+test "a token from before sources were kept comes from nobody" {
+  with_old_rows(earlier_team, () => {
+    [a, b, c] = [(1, "a"), (2, "b"), (3, "c")].map(((id, letter)) => {
+      Person { id, client: with_token(letter, letter.repeat(64)) }
+    }) else panic("there are three")
+
+    p = add_member(a, "P", "dancer")
+    expect signed_out(revoke(b, a)) == [a.id, p.id]
+    expect statuses([a, b, c, p]) == [401, 200, 200, 401]
   })
 }
 
@@ -66,6 +155,40 @@ test "a leaver can't keep a token by issuing one as they're removed" {
       expect replies[1].status() == if how is :demoted and not is_by_copy { 403 } else { 401 }
       expect statuses([d]) == [200]
     }
+  })
+}
+
+test "of two who remove each other at once, one keeps their role and their token" {
+  hows = [each(Removal.all), each(Removal.all)]
+  with_server(() => {
+    a = add_team("Comets")
+    b = add_member(a, "B", "choreographer")
+    both = [a, holding(b, issue_by_admin(b))]
+    outcomes = simulate(
+      only: [],
+      () => tasks.map_index(2, i => remove(hows[i], both[i], both[1 - i]).status()),
+    )
+
+    winner = outcomes.find(200) else panic("neither was removed")
+    expect outcomes[1 - winner] == if hows[winner] is :revoked { 401 } else { 403 }
+    expect both[winner].client.get("/me").text_at("role") == "choreographer"
+  })
+}
+
+test "a token that the admin issues outlasts a removal that races it" {
+  how = each(Removal.all)
+  with_server(() => {
+    (a, b, c, p, _) = add_chain()
+    replies = simulate(only: [], () => tasks.map_index(3, i => match i {
+      0 => remove(how, a, b)
+      1 => issue_by_admin(c)
+      else => issue(c, p)
+    }))
+
+    expect replies[0].status() == 200 and statuses([c, holding(c, replies[1])]) == [401, 200]
+
+    // What C's old token issued still comes from B.
+    expect replies[2].status() == 401 or statuses([holding(p, replies[2])]) == [401]
   })
 }
 
@@ -131,9 +254,7 @@ fn Company.send_removal(edit self, used: Int, member: Person, role: Str?) -> Tex
   for token in ending { @tokens[token].works = false }
   if role is some(new) { @roles[member.id] = new }
 
-  expect reply.status() == 200
-  expect json.parse(reply.body).at("signed_out").items().map(it => it.at("id").int())
-    == ending.map(token => @tokens[token].holder.id).sorted()
+  expect signed_out(reply) == ending.map(token => @tokens[token].holder.id).sorted()
   ["nobody", "one", "several"][min(ending.size, 2)]
 }
 

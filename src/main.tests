@@ -22,6 +22,11 @@ with Keys, KeyChecks = fake_keys()
 
 pub fn with_server(scene: fn()) { test_db.run(main, database.Migrations.steps, scene) }
 
+// Starts with rows from before tokens had sources. The server runs the later migrations on them.
+pub fn with_old_rows(rows: Sql, scene: fn()) {
+  test_db.run(main, database.Migrations.steps[..15], inserts: [rows], scene)
+}
+
 pub fn with_token(name: Str, token: Str) -> TestClient {
   as_user(name).with_header("authorization", "Bearer {token}")
 }
@@ -91,7 +96,7 @@ test "only a choreographer hands out tokens, and a replaced or revoked one stops
     expect captain.client.post("/members/{ann.id}/token", "").status() == 403
     expect choreographer.client.post("/members/{ann.id}/token", "").status() == 201
     expect ann.client.get("/me").status() == 401
-    expect choreographer.client.delete("/members/{bo.id}/token").status() == 204
+    expect choreographer.client.delete("/members/{bo.id}/token").status() == 200
     expect bo.client.get("/me").status() == 401
     expect captain.client.get("/members").int_at("items.size") == 4
   })
@@ -144,7 +149,7 @@ fn end_token(how: TokenEnd, by: Person, issuer: Person, of: Person) {
   }
 
   if how is :revoked | :revoked_and_reissued {
-    expect by.client.delete("/members/{of.id}/token").status() == 204
+    expect by.client.delete("/members/{of.id}/token").status() == 200
   }
 
   if how is :replaced | :revoked_and_reissued {
@@ -201,12 +206,15 @@ test "a team keeps a choreographer, even if two demote each other at once" {
     expect first.client.put("/members/{first.id}/role", demotion).status() == 409
     expect first.client.delete("/members/{first.id}/token").status() == 409
 
-    both = [first, add_member(first, "Second", "choreographer")]
+    // With a token that came from the first, the second couldn't demote them at all.
+    id = add_member(first, "Second", "choreographer").id
+    token = admin().post("/choreographers/{id}/token", "").text_at("token")
+    both = [first, Person { id, client: with_token("Second", token) }]
     statuses = tasks.map_index(2, i => {
       both[i].client.put("/members/{both[1 - i].id}/role", demotion).status()
     })
 
-    expect statuses.sorted() == [204, 403]
+    expect statuses.sorted() == [200, 403]
   })
 }
 
@@ -215,8 +223,8 @@ test "a new role takes effect at once, for the same token" {
     troupe = add_troupe()
     (Troupe { choreographer, captain, ann, .. }, id) = (troupe, add_duet(troupe))
     expect choreographer.client.put("/members/{captain.id}/role", `{"role":"dancer"}`).status()
-      == 204
-    expect choreographer.client.put("/members/{ann.id}/role", `{"role":"captain"}`).status() == 204
+      == 200
+    expect choreographer.client.put("/members/{ann.id}/role", `{"role":"captain"}`).status() == 200
     expect captain.client.get("/routines/{id}/chart").status() == 403
     expect ann.client.get("/routines/{id}/chart").status() == 200
   })
@@ -578,7 +586,7 @@ test "a revision outlasts its captain, and later changes to the placements that 
     revision = propose(captain, id, [removal(bo, 0), at(ann, 8, 0, 0)]).int_at("id")
     since = [removal(bo, 0), at(ann, 8, -200, 100), at(captain, 0, 0, 900)]
     expect place(choreographer, id, since).status() == 200
-    expect choreographer.client.delete("/members/{captain.id}/token").status() == 204
+    expect choreographer.client.delete("/members/{captain.id}/token").status() == 200
 
     expect summarize(choreographer.client.get("/pending-moves")) == ["Duet, Comets Cap: Comets Ann"]
     expect decide(choreographer, revision, "approve").status() == 200

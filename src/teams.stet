@@ -24,11 +24,13 @@ fn add_team(admin: Staff<Bearer>, edit tx: Tx, new: NewTeam) -> Created<AddedTea
   Created(AddedTeam { choreographer_id: first.id })
 }
 
-// This gives a team's first choreographer their token, or replaces one that's lost.
+// This gives a team's first choreographer their token, or replaces one that's lost. It comes from
+// nobody, so its holder can take the team over from any other choreographer.
 fn replace_token(admin: Staff<Bearer>, edit tx: Tx, id: Id<Members>) -> http.Response {
   token = auth.new_token()
-  tx.must_change(
-    "update {access.all_choreographers(admin)} set token_hash = {token.hash} where id = {id}"
-  )
+  tx.must_change("""
+    update {access.all_choreographers(admin)}
+    set token_hash = {token.hash}, token_sources = array[]::bigint[] where id = {id}
+    """)
   http.json_with_token(201, "token", token)
 }
