@@ -309,7 +309,7 @@ fn add_duet(troupe: Troupe, name: Str = "Duet") -> Int {
   id
 }
 
-fn chart(troupe: Troupe, routine: Int) -> Text {
+pub fn chart(troupe: Troupe, routine: Int) -> Text {
   troupe.choreographer.client.get("/routines/{routine}/chart").body
 }
 
@@ -509,7 +509,7 @@ pub fn decide(by: Person, revision: Int, verb: Str) -> Reply {
   by.client.post("/revisions/{revision}/{verb}", "")
 }
 
-fn status_of(troupe: Troupe, revision: Int) -> Text {
+pub fn status_of(troupe: Troupe, revision: Int) -> Text {
   troupe.captain.client.get("/revisions/{revision}").text_at("revision.status")
 }
 
