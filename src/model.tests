@@ -33,6 +33,10 @@ pub fn Floor.path(self, dancer: Int) -> List<Placement> {
   @placements.filter(it => it.dancer == dancer)
 }
 
+pub fn Floor.spot(self, dancer: Int, count: Int) -> (Int, Int)? {
+  @path(dancer).first_where(it => it.count == count).map(it => (it.x, it.y))
+}
+
 pub fn Floor.dancers(self) -> List<Int> { Set.of(@placements.map(it => it.dancer)).keys() }
 
 // Whether a request may have these: no two are for one count, and none removes what isn't there.

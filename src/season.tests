@@ -16,7 +16,18 @@ with Keys, keys.KeyChecks = fake_keys()
 
 data ModelVersion { edits: List<Edit>, floor: Floor }
 data ModelRoutine { id: Int, versions: List<ModelVersion> }
-data ModelRevision { id: Int, routine: Int, by: Int, edits: List<Edit>, status: Text }
+
+data ModelRevision {
+  id: Int,
+  routine: Int,
+  by: Int,
+  proposed_on: Floor,
+  edits: List<Edit>,
+  status: Text,
+}
+
+// How many routines and counts the requests are spread over.
+data Spread { routines: Int = 3, counts: Int = model.last_count + 1 }
 
 // A team, and what the server should hold for it. A revision's `routine` is an index.
 type Season {
@@ -24,16 +35,19 @@ type Season {
   captains: List<Person>,
   cast: List<Person>,
   rng: random.Rng,
+  spread: Spread,
   routines: List<ModelRoutine>,
   revisions: List<ModelRevision> = [],
+  overwrites: Int = 0,  // approvals that were made despite conflicts
 }
 
-fn Season.new(seed: u64) -> Season {
+fn Season.new(seed: u64, spread: Spread) -> Season {
   troupe = add_troupe()
   Season {
     captains: [troupe.captain, add_member(troupe.choreographer, "Other", "captain")],
     cast: [troupe.captain, troupe.ann, troupe.bo],
     rng: random.new(seed),
+    spread,
     routines: ["Opener", "Middle", "Finale"].map(name => ModelRoutine {
       id: post_routine(troupe.choreographer, name).int_at("id"),
       versions: [ModelVersion { edits: [], floor: Floor {} }],
@@ -42,16 +56,17 @@ fn Season.new(seed: u64) -> Season {
   }
 }
 
+fn Season.version(self, routine: Int) -> Int { @routines[routine].versions.size - 1 }
+
 fn Season.floor(self, routine: Int) -> Floor {
-  versions = @routines[routine].versions
-  versions[versions.size - 1].floor
+  @routines[routine].versions[@version(routine)].floor
 }
 
 // The floor is small, so that dancers often meet, and often at exactly the spacing.
 fn Season.draw_edits(edit self, routine: Int) -> List<Edit> {
   var edits = List<Edit>()
   for _ in 0..=@rng.below(3) {
-    (dancer, count) = (@cast[@rng.below(3)].id, @rng.below(model.last_count + 1))
+    (dancer, count) = (@cast[@rng.below(3)].id, @rng.below(@spread.counts))
     placements = @floor(routine).placements
     edits.push(match @rng.below(16) {
       0 => Edit { dancer, count, spot: none }
@@ -129,6 +144,7 @@ fn Season.send_edits(edit self, routine: Int, is_proposal: Bool) -> Text {
       id: reply.int_at("id"),
       routine,
       by: by.id,
+      proposed_on: before,
       edits,
       status: "pending",
     })
@@ -152,25 +168,74 @@ fn Season.send_limits(edit self, routine: Int) -> Text {
 
 fn limits_of(floor: Floor) -> Text { limits(floor.tempo, floor.min_spacing, floor.top_speed) }
 
-// It's usually for a revision that's pending.
+fn spot_json(spot: (Int, Int)?) -> Text {
+  (x, y) = spot else return "null"
+  json.object().put("x", x).put("y", y).finish()
+}
+
+// Each conflict that the revision has on this floor, as JSON.
+fn ModelRevision.conflicts(self, floor: Floor) -> List<Text> {
+  @edits.sorted_by(it => (it.dancer, it.count)).filter_map(it => {
+    (was, now) = (@proposed_on.spot(it.dancer, it.count), floor.spot(it.dancer, it.count))
+    if now == was or now == it.spot { return none }
+    some(
+      json.object()
+        .put("dancer_id", it.dancer)
+        .put("count", it.count)
+        .raw("was", spot_json(was))
+        .raw("now", spot_json(now))
+        .raw("proposed", spot_json(it.spot))
+        .finish()
+    )
+  })
+}
+
+fn Season.expect_approval(
+  edit self,
+  reply: Reply,
+  revision: ModelRevision,
+  overwrite: Int?,
+) -> Text {
+  (before, version) = (@floor(revision.routine), @version(revision.routine))
+  (floor, conflicts) = (before.edited(revision.edits), revision.conflicts(before))
+  next = ModelVersion { edits: revision.edits, floor }
+  if floor.refusal() is not none or conflicts.is_empty() {
+    return @expect_change(reply, revision.routine, next)
+  }
+
+  if overwrite == some(version) {
+    @overwrites += 1
+    return @expect_change(reply, revision.routine, next)
+  }
+
+  expect reply.status() == 409 and reply.text_at("code") == "stale"
+  expect reply.int_at("version") == version
+  expect reply.json_at("conflicts") == "[{conflicts.join(",")}]"
+  "stale"
+}
+
+// It's usually for a revision that's pending. An approval may ask to overwrite the present version,
+// or one on either side of it.
 fn Season.send_decision(edit self, verb: Str, status: Str) -> Text {
   is_any = @rng.below(6) == 0
   choices = @revisions.filter(it => is_any or it.status == "pending")
   revision = @rng.choice(choices) else return "nothing"
   by = if verb == "withdraw" { @captains[@rng.below(2)] } else { @troupe.choreographer }
-  reply = decide(by, revision.id, verb)
+  overwrite = if verb == "approve" and @rng.below(3) > 0 {
+    some(@version(revision.routine) + @rng.below(3) - 1)
+  } else {
+    none
+  }
+
+  query = if overwrite is some(version) { "?overwrite={version}" } else { "" }
+  reply = decide(by, revision.id, "{verb}{query}")
   if revision.status != "pending" {
     expect reply.status() == 409 and reply.text_at("code") == "not_pending"
     return "not_pending"
   }
 
   if verb == "approve" {
-    next = ModelVersion {
-      edits: revision.edits,
-      floor: @floor(revision.routine).edited(revision.edits),
-    }
-
-    verdict = @expect_change(reply, revision.routine, next)
+    verdict = @expect_approval(reply, revision, overwrite)
     if verdict != "ok" { return verdict }
   } else if verb == "withdraw" and by.id != revision.by {
     expect reply.status() == 403
@@ -188,7 +253,7 @@ fn Season.send_decision(edit self, verb: Str, status: Str) -> Text {
 // Sends one request, and returns what kind it was and how it ended. Most are proposals, so that
 // some have gone stale by the time they're approved.
 fn Season.step(edit self) -> Text {
-  routine = @rng.below(3)
+  routine = @rng.below(@spread.routines)
   match @rng.below(24) {
     0..=5 => "place {@send_edits(routine, is_proposal: false)}"
     6..=15 => "propose {@send_edits(routine, is_proposal: true)}"
@@ -279,8 +344,8 @@ fn Season.expect_reads(self, routine: Int) {
 }
 
 // Returns the outcomes that it came across.
-fn play_season(seed: u64, steps: Int) -> Set<Text> {
-  var season = Season(seed), outcomes = Set<Text>()
+fn play_season(seed: u64, steps: Int, spread: Spread = Spread {}) -> Set<Text> {
+  var season = Season(seed, spread), outcomes = Set<Text>()
   for _ in 0..steps {
     outcomes.add(season.step())
     season.expect_stored()
@@ -288,12 +353,18 @@ fn play_season(seed: u64, steps: Int) -> Set<Text> {
   }
 
   for routine in 0..3 { season.expect_reads(routine) }
+  if season.overwrites > 0 { outcomes.add("approve overwrote") }
   outcomes
 }
 
 test "three routines agree with the model after every request" (seed: u64) {
   set_time_limit(5m)
   with_server(() => _ = play_season(seed, 40))
+}
+
+test "revisions that compete for the same placements agree with the model" (seed: u64) {
+  set_time_limit(5m)
+  with_server(() => _ = play_season(seed, 40, Spread { routines: 1, counts: 2 }))
 }
 
 test "a long season agrees with the model, and has every kind of outcome" {
@@ -308,6 +379,8 @@ test "a long season agrees with the model, and has every kind of outcome" {
       "place senseless",
       "propose senseless",
       "approve not_pending",
+      "approve stale",
+      "approve overwrote",
       "decline ok",
       "withdraw ok",
       "withdraw forbidden",
