@@ -14,8 +14,6 @@
   across all teams, so the gaps in a team's ids show how many the others have added, though not what.
 - **May the admin enter a team?** Here they can, by issuing any choreographer's token, even a leaver's.
   That's how a lost token is replaced. Otherwise a team that lost its last one would be shut out for good.
-- **Should approval overwrite a newer placement?** Here it does, with no warning, if the revision is for the
-  same dancer and count and the result is safe. The history keeps both. It could be refused as stale instead.
 - **Should a team have a quota?** Here it has none, so one team can fill the disk or slow the others. With
   100 pending revisions of 10,000 changes each, 40 requests at once for `/pending-moves` held another team
   up for 8 seconds. A limit on a team's open requests would help, but could refuse a large cast at rehearsal.
@@ -35,6 +33,8 @@
 10. Once a choreographer is revoked or demoted, no other member's token that came from them until then does
     anything, even in a change that had already begun.
 11. No revoking or demoting, even two at once, leaves a team without a choreographer who can sign in.
+12. Approval never overwrites a conflicting placement unless the choreographer asked for that on the
+    routine's present version, even when requests arrive together.
 
 ## Other rules
 - Exactly the minimum spacing, and exactly the top speed, are allowed.
@@ -46,8 +46,10 @@
   isn't kept.
 - A request is refused if it has two changes for one dancer and count, or removes a placement that isn't
   there. But if that placement has gone by the time of approval, the rest of the revision still applies.
+- An `overwrite` that's negative or huge is just another version. An empty one gets 400. That 400 comes
+  before the revision is looked up, and so before its refusals.
 - A revision "moves" a dancer who'd be somewhere else at some instant, or would join or leave the routine.
-  A pending one that moves nobody is listed with no dancers, and one that's now unsafe is still listed.
+  A pending one that moves nobody is listed with no dancers, and one that's unsafe or stale is still listed.
 - Each accepted change to a routine makes a new version, even if it alters nothing.
 - A dancer can tell from a routine's `version` that it has changed, even if their own path hasn't.
 - Any member can be placed, whatever their role. Only captains propose, since choreographers needn't.

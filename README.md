@@ -90,6 +90,19 @@ won't end when its issuer leaves. After an upgrade, replace any that a leaver ma
 To hand a team over, the admin first issues the successor's token, by `POST /choreographers/:id/token`.
 With that, the successor revokes or demotes the leaver, and issues new tokens to those who were signed out.
 
+### Stale revisions
+A revision's change *conflicts* if that dancer's placement on that count (a spot, or none) now differs both
+from what it was when the revision was proposed and from what the change asks for. Approving it then gets
+a 409, after any other refusal. Nothing changes, and the revision stays pending:
+
+```json
+{"error":"…","code":"stale","version":2,"conflicts":[{"dancer_id":3,"count":8,"was":{"x":100,"y":0},"now":null,"proposed":{"x":200,"y":0}}]}
+```
+
+That lists every conflict, by dancer id and then count. `POST /revisions/:id/approve?overwrite=2` approves
+despite them, if 2 is still the routine's `version`. With any other version it's a plain approval, and
+anything but a whole number gets 400. A revision proposed before the server checked this has no conflicts.
+
 ### Limits
 All numbers that you send are whole. Counts run from 0 to 10,000, and `x` and `y` are centimeters from
 the middle of the floor, from -10,000 to 10,000. `tempo` is counts a minute, from 1 to 1,000.
@@ -106,6 +119,8 @@ The numbers in brackets are those of the rules in NOTES.md.
 - When the check finds a hazard, the dancers that it names really are too fast on that move, or too
   close at the count that it names, even after rounding. That count is from 0 to 10,000. [3]
 - Applying a list of changes to a chart makes all of them, and alters nothing else. [5]
+- The conflicts that are found are just the changes that conflict, given what the placements were. If
+  there are none, whatever was placed or removed since the proposal stays so once it's applied. [12]
 - The dancers that some changes are said to move are just those who'd be somewhere else at some instant,
   or would join or leave the routine.
 - A chart that's built from rows has just their placements. The rows that are picked to be deleted and
@@ -117,6 +132,9 @@ The numbers in brackets are those of the rules in NOTES.md.
   handed the same changes. [1, 2, 4, 5]
 - Approving a revision rechecks and makes all of its own changes, in its own routine and under that
   routine's present limits, before it's marked approved in the same transaction. [4, 5]
+- If a revision has a record of what its placements were, approval only makes its changes after finding no
+  conflict with the chart that it's changing, or when `overwrite` is that routine's version. That each new
+  proposal stores the record is only tested. [12]
 - Placing or proposing hands on every change that was sent. Those that are kept for a proposal are the
   ones that passed the check.
 
@@ -135,8 +153,9 @@ nothing. That takes about 20 ms for the largest routine. It doesn't look at othe
 program's writes to the database aren't checked for hazards. [1, 2, 5]
 
 **Checked by the database at each commit:** a revision is marked approved if and only if the history has
-a version for it. It has at most one, which has its routine and all of its changes. Its changes are never
-edited, and its decision is final. No version is ever edited or deleted. [5]
+a version for it. It has at most one, which has its routine and all of its changes. Its changes, and the
+record of what they replace, are never edited, and its decision is final. No version is ever edited or
+deleted. [5, 12]
 
 **Only tested:**
 - That statements read and write the right rows, so that a team's routines stay apart, and that replies
@@ -147,6 +166,8 @@ edited, and its decision is final. No version is ever edited or deleted. [5]
   under a hundred-billionth of a count. [3]
 - That a team's changes take turns, so those that arrive together can't collide. Approvals, placements,
   limits and decisions race in simulation, and two real servers race to approve. [4]
+- That only a revision with conflicts gets `stale`, and after approval's other refusals; that reply's
+  contents and order; and that an approval which races newer work doesn't discard it. [12]
 - That an approval is applied whole or not at all, through simulated crashes, outages and lost replies, and
   that a write isn't done twice for one `Idempotency-Key`. [5]
 - Who may see and change what, on every route. [6, 7]

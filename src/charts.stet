@@ -21,6 +21,16 @@ pub spec fn Chart.places(self, dancer_id: Int, mark: Mark) -> Bool {
   @paths.get(dancer_id) is some(path) and path.marks.has(mark)
 }
 
+// Returns the dancer's placement on this count, if they have one.
+pub fn Chart.spot_of(self, dancer_id: Int, count: Count) -> Spot? {
+  claim every spot: Spot {
+    (result == some(spot)) == @places(dancer_id, Mark { count, x: spot.x, y: spot.y })
+  }
+
+  path = try @paths.get(dancer_id)
+  path.spot_on(count)
+}
+
 pub spec fn Chart.is_same_as(self, other: Chart) -> Bool {
   @limits == other.limits and every dancer_id: Int {
     every mark: Mark { @places(dancer_id, mark) == other.places(dancer_id, mark) }

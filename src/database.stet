@@ -146,5 +146,13 @@ pub Migrations is db.Schema {
       "add_token_sources",
       "alter table member add token_sources bigint[] not null default array[]::bigint[]",
     ),
+
+    // A conflicts.Baseline, which is null for a revision that was proposed before this.
+    db.step("add_revision_baseline", "alter table revision add baseline jsonb"),
+    db_rules.on_update(
+      "baseline_is_never_edited",
+      "revision",
+      "new.baseline is not distinct from old.baseline",
+    ).ignorable(),
   ]
 }

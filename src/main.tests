@@ -22,7 +22,8 @@ with Keys, KeyChecks = fake_keys()
 
 pub fn with_server(scene: fn()) { test_db.run(main, database.Migrations.steps, scene) }
 
-// Starts with rows from before tokens had sources. The server runs the later migrations on them.
+// Starts with rows from before tokens had sources and revisions had baselines. The server runs the
+// later migrations on them.
 pub fn with_old_rows(rows: Sql, scene: fn()) {
   test_db.run(main, database.Migrations.steps[..15], inserts: [rows], scene)
 }
@@ -289,7 +290,7 @@ pub fn at(dancer: Person, count: Int, x: Int, y: Int) -> Text {
   json.object().put("dancer_id", dancer.id).put("count", count).object("spot", spot).finish()
 }
 
-fn removal(dancer: Person, count: Int) -> Text {
+pub fn removal(dancer: Person, count: Int) -> Text {
   json.object().put("dancer_id", dancer.id).put("count", count).raw("spot", "null").finish()
 }
 
@@ -589,7 +590,8 @@ test "a revision outlasts its captain, and later changes to the placements that 
     expect choreographer.client.delete("/members/{captain.id}/token").status() == 200
 
     expect summarize(choreographer.client.get("/pending-moves")) == ["Duet, Comets Cap: Comets Ann"]
-    expect decide(choreographer, revision, "approve").status() == 200
+    expect decide(choreographer, revision, "approve").int_at("conflicts.size") == 1
+    expect decide(choreographer, revision, "approve?overwrite=2").status() == 200
     expect own_path(ann, id) == `[{"count":0,"x":-200,"y":0},{"count":8,"x":0,"y":0}]`
     expect chart(troupe, id).contains("Comets Cap")
   })
@@ -753,6 +755,7 @@ test "the database refuses to alter a revision, or to part its approval from its
     with db.Pool = db.new_pool(), db.Db = test_db.of_scene() {
       expect db.execute("update revision set note = 'fine' where status = 'pending'") == 1
       expect db.execute("update revision set changes = '[]' where status = 'pending'") fails _
+      expect db.execute("update revision set baseline = null where status = 'pending'") fails _
       expect db.execute("update revision set note = 'late' where status = 'approved'") fails _
       expect db.execute("delete from routine_version where revision_id is not null") fails _
       expect db.execute(

@@ -40,6 +40,15 @@ pub fn Path.has_mark(self, count: Count) -> Bool {
   @marks.get(@marks_before(count)) is some(mark) and mark.count == count
 }
 
+pub fn Path.spot_on(self, count: Count) -> Spot? {
+  claim every spot: Spot {
+    (result == some(spot)) == @marks.has(Mark { count, x: spot.x, y: spot.y })
+  }
+
+  mark = try @marks.get(@marks_before(count))
+  if mark.count == count { Spot { x: mark.x, y: mark.y } } else { none }
+}
+
 // Places the dancer on this count, or with no spot, removes their placement.
 pub fn Path.set(edit self, count: Count, spot: Spot?) {
   claim every mark: Mark {

@@ -1,10 +1,11 @@
-// What a caller is told when their change would be unsafe.
+// What a caller is told when their change would be unsafe, or would discard newer work.
 import error
 import json { Json }
 import server/db { Tx }
 import server/http
 import ./access { Member }
 import ./charts { Hazard, Limits }
+import ./conflicts { Conflict }
 import ./members { Named }
 
 // A collision has a count and a distance. A sprint lasts from count to until_count, at a speed.
@@ -63,6 +64,21 @@ fn round_over(n: F64, limit: Int) -> F64 {
 
 fn round_under(n: F64, limit: Int) -> F64 {
   min((n * 1000.0).round(), F64(limit) * 1000.0 - 1.0) / 1000.0
+}
+
+data Stale is Json { error: Text, code: Text, version: Int, conflicts: List<Conflict> }
+
+// `version` is the routine's present one.
+pub fn of_conflicts(take conflicts: List<Conflict>, version: Int) -> error.Error {
+  stale = Stale {
+    error: "Placements that this revision changes have changed since it was proposed. "
+      + "To replace them anyway, approve it with ?overwrite={version}.",
+    code: "stale",
+    version,
+    conflicts,
+  }
+
+  error.with_attachment(error.conflict("stale"), attachment, json.encode(stale).into_bytes())
 }
 
 // Makes the response for every failure.

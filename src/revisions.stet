@@ -1,4 +1,5 @@
 // Captains propose revisions, for a choreographer to decide on.
+import big
 import error
 import json { Json }
 import sql { Row }
@@ -10,7 +11,10 @@ import server/verbs { Verbs }
 import ./access { Bearer, Captain, Choreographer, Lead, Member, Members, Revisions, Routines }
 import ./book
 import ./changes { SentChanges, StoredChanges }
+import ./charts { Chart }
+import ./conflicts { Baseline, Conflict }
 import ./members { Paging }
+import ./refusals
 import ./routines
 
 pub fn add_routes(edit router: http.Router<Bearer>) {
@@ -61,14 +65,23 @@ fn propose(caller: Captain, edit tx: Tx, id: Id<Routines>, sent: Proposal) -> Cr
       and identical(safe.chart, current.revised(kept))
   }
 
+  // Their baseline comes from the chart that they were checked against.
+  claim before conflicts.baseline_of(made, chart) {
+    last changes.read_for returned accepted
+      and made == accepted
+      and last book.load returned current
+      and identical(chart, current)
+  }
+
   routine = routines.find(caller.member, edit tx, id)
   current = book.load(caller.lead(), edit tx, routine)
   wanted = changes.read_for(caller.member, edit tx, sent.changes, current)
   _ = book.require_safe(caller.lead(), edit tx, current.revised(wanted))
 
+  baseline = json.AsText(conflicts.baseline_of(wanted, current))
   Created(row.required(tx.execute_one<Revision>("""
-    insert into {caller.own_revisions()} (routine_id, note, changes, proposed_by)
-    values ({id}, {sent.note}, {changes.to_store(wanted)}, {caller.member.id})
+    insert into {caller.own_revisions()} (routine_id, note, changes, baseline, proposed_by)
+    values ({id}, {sent.note}, {changes.to_store(wanted)}, {baseline}, {caller.member.id})
     returning {columns}
     """)))
 }
@@ -96,8 +109,20 @@ fn show_revision(caller: Lead, edit tx: Tx, id: Id<Revisions>) -> WholeRevision 
 
 // ## Decisions
 
-fn find_pending(caller: Lead, edit tx: Tx, id: Id<Revisions>) -> WholeRevision {
-  found = show_revision(caller, edit tx, id)
+data StoredRevision is Row {
+  revision: Revision,
+  changes: StoredChanges,
+  baseline: json.AsText<Baseline>?,
+}
+
+// One that was proposed before baselines were kept has no conflicts.
+fn StoredRevision.conflicts_with(self, current: Chart) -> List<Conflict> {
+  baseline = @baseline else return []
+  conflicts.find(changes.from_store(@changes), baseline.value, current)
+}
+
+fn find_pending(caller: Lead, edit tx: Tx, id: Id<Revisions>) -> StoredRevision {
+  found = error.found(tx.find<StoredRevision>(caller.revisions(), id))
   if found.revision.status is not :pending {
     fail error.conflict("That revision is no longer pending.", code: "not_pending")
   }
@@ -118,9 +143,20 @@ fn decide(
     """))
 }
 
-// The routine may have changed since the proposal, so it's checked again. If that fails, the
-// revision stays pending.
-fn approve(caller: Choreographer, edit tx: Tx, id: Id<Revisions>) -> Revision {
+// `overwrite` is the routine's version whose conflicting placements may be replaced. It can be any
+// whole number, however large.
+data Approval { overwrite: big.Integer? = none }
+Approval is http.Query { null_is_none = false }
+
+fn Approval.may_overwrite(self, version: Int) -> Bool {
+  claim result == (@overwrite is some(asked) and asked.value() == version)
+
+  @overwrite is some(asked) and asked.to_int() == some(version)
+}
+
+// The routine may have changed since the proposal, so it's checked again, for hazards and then for
+// conflicts. If that fails, the revision stays pending.
+fn approve(caller: Choreographer, edit tx: Tx, id: Id<Revisions>, approval: Approval) -> Revision {
   // It's made to the routine that it was proposed for.
   claim before book.revise(_, _, _, _, _, _, _) {
     last find_pending returned pending
@@ -128,10 +164,30 @@ fn approve(caller: Choreographer, edit tx: Tx, id: Id<Revisions>) -> Revision {
       and routine_id == pending.revision.routine_id
   }
 
+  // Nothing that conflicts is replaced, unless that was asked for on the routine's present version.
+  claim before book.revise(_, _, target, chart, _, made, _) {
+    last find_pending returned pending
+      and if pending.baseline is some(baseline) {
+        approval.may_overwrite(target.version)
+          or (last conflicts.find(compared, was, now) returned found
+            and compared == made
+            and was == baseline.value
+            and identical(now, chart)
+            and found.is_empty())
+      }
+  }
+
   pending = find_pending(caller.lead(), edit tx, id)
   routine = routines.find(caller.member, edit tx, pending.revision.routine_id)
   current = book.load(caller.lead(), edit tx, routine)
   proposed = changes.from_store(pending.changes)
+  conflicting = pending.conflicts_with(current)
+  if not conflicting.is_empty() and not approval.may_overwrite(routine.version) {
+    // A refusal that overwriting wouldn't get past comes first.
+    _ = book.require_safe(caller.lead(), edit tx, current.revised(proposed))
+    fail refusals.of_conflicts(conflicting, routine.version)
+  }
+
   _ = book.revise(caller, edit tx, routine, current, routine.limits, proposed, revision: id)
   decide(caller.member, edit tx, caller.revisions(), id, :approved)
 }

@@ -1,10 +1,11 @@
 // Approving a revision whose placements have changed since it was proposed.
 import keys
+import sql
 import tasks
 import server/scenarios { Reply }
 import ./main {
-  Troupe, add_member, add_troupe, at, chart, decide, fake_keys, own_path, place, post_routine,
-  propose, status_of, with_server,
+  Person, Troupe, admin, removal, with_old_rows, with_token, add_member, add_troupe, at, chart,
+  decide, fake_keys, own_path, place, post_routine, propose, status_of, with_server,
 }
 
 with scenarios
@@ -39,6 +40,117 @@ test "a stale revision doesn't discard a newer placement" {
     expect solo.approve().status() == 409
     expect chart(solo.troupe, solo.routine) == before
     expect status_of(solo.troupe, solo.revision) == "pending"
+  })
+}
+
+test "a stale approval lists its conflict, and only the present version overwrites it" {
+  with_server(() => {
+    solo = Solo()
+    ann = solo.troupe.ann
+    solo.make([at(ann, 8, 0, 300)])
+    refused = solo.approve()
+    expect refused.text_at("code") == "stale" and refused.int_at("version") == 2
+    expect refused.text_at("error").contains("?overwrite=2")
+    expect refused.json_at("conflicts")
+      == `[{"dancer_id":3,"count":8,"was":{"x":100,"y":0},"now":{"x":0,"y":300},`
+        + `"proposed":{"x":200,"y":0}}]`
+
+    for other in ["1", "3", "0", "-2", "18446744073709551618"] {
+      again = solo.approve("?overwrite={other}")
+      expect again.status() == 409 and again.body == refused.body
+    }
+
+    for bad in ["yes", "", "2.5", "2x", "%202", "true"] {
+      expect solo.approve("?overwrite={bad}").status() == 400
+    }
+
+    expect solo.approve("?overwrite=2").text_at("status") == "approved"
+    expect ann.client.get("/routines/{solo.routine}").int_at("version") == 3
+    expect own_path(ann, solo.routine)
+      == `[{"count":0,"x":0,"y":0},{"count":8,"x":200,"y":0},{"count":16,"x":200,"y":100}]`
+  })
+}
+
+type Harmless = put_back | same_as_proposed | elsewhere
+
+test "a revision isn't stale after changes that it wouldn't discard" {
+  since = each(Harmless.all)
+  with_server(() => {
+    solo = Solo()
+    Troupe { choreographer, ann, .. } = solo.troupe
+    match since {
+      :put_back => {
+        solo.make([at(ann, 8, 0, 300)])
+        solo.make([at(ann, 8, 100, 0)])
+      }
+      :same_as_proposed => solo.make([at(ann, 8, 200, 0)])
+      :elsewhere => {
+        solo.make([at(ann, 4, 0, 50)])
+        slowed = choreographer.client.patch("/routines/{solo.routine}/limits", `{"tempo":100}`)
+        expect slowed.status() == 200
+      }
+    }
+
+    expect solo.approve().status() == 200
+  })
+}
+
+fn Solo.propose_rival(self) -> Int {
+  ann = @troupe.ann
+  propose(@troupe.captain, @routine, [removal(ann, 8), at(ann, 16, 0, 100)]).int_at("id")
+}
+
+test "a revision is stale once another has removed or added a placement that it changes" {
+  with_server(() => {
+    solo = Solo()
+    expect decide(solo.troupe.choreographer, solo.propose_rival(), "approve").status() == 200
+    expect solo.approve().json_at("conflicts")
+      == `[{"dancer_id":3,"count":8,"was":{"x":100,"y":0},"now":null,"proposed":{"x":200,"y":0}},`
+        + `{"dancer_id":3,"count":16,"was":null,"now":{"x":0,"y":100},"proposed":{"x":200,"y":100}}]`
+  })
+}
+
+test "a removal isn't stale if its placement has already gone" {
+  with_server(() => {
+    solo = Solo()
+    rival = solo.propose_rival()
+    solo.make([removal(solo.troupe.ann, 8)])
+    expect decide(solo.troupe.choreographer, rival, "approve").status() == 200
+  })
+}
+
+test "approval's other refusals come before stale, with or without overwrite" {
+  query = each("", "?overwrite=2")
+  with_server(() => {
+    solo = Solo()
+    Troupe { choreographer, captain, ann, bo } = solo.troupe
+    solo.make([at(ann, 8, 0, 300), at(bo, 0, 200, 0)])
+    refused = solo.approve(query)
+    expect refused.status() == 409 and refused.text_at("code") == "too_close"
+    expect refused.int_at("dancers.0.id") == ann.id and refused.int_at("dancers.1.id") == bo.id
+    expect refused.int_at("count") == 8 and refused.int_at("distance") == 0
+
+    expect decide(captain, solo.revision, "approve{query}").status() == 403
+    expect decide(choreographer, solo.revision, "decline").status() == 200
+    expect solo.approve(query).text_at("code") == "not_pending"
+  })
+}
+
+const earlier_revision: Sql = """
+  insert into team (name) values ('Comets');
+  insert into member (team_id, name, role) values (1, 'Cho', 'choreographer'), (1, 'Cap', 'captain');
+  insert into routine (team_id, name, tempo, min_spacing, top_speed) values (1, 'Solo', 120, 50, 300);
+  insert into revision (team_id, routine_id, note, proposed_by, changes)
+  values (1, 1, '', 2, '[\{"dancer_id":1,"count":8,"spot":\{"x":200,"y":0}}]')
+  """
+
+test "a revision from before baselines were kept is never stale" {
+  with_old_rows(earlier_revision, () => {
+    token = admin().post("/choreographers/1/token", "").text_at("token")
+    choreographer = Person { id: 1, client: with_token("Cho", token) }
+    expect place(choreographer, 1, [at(choreographer, 8, 0, 300)]).status() == 200
+    expect decide(choreographer, 1, "approve").status() == 200
+    expect own_path(choreographer, 1) == `[{"count":8,"x":200,"y":0}]`
   })
 }
 

@@ -124,6 +124,24 @@ def delay(choreographer, captain, dancers):
     call(201, captain, "POST", f"{routine}/revisions", {"changes": removals + later})
 
 
+def stale(choreographer, captain, dancers):
+    """Every placement of a full routine conflicts, and the refusal lists them all in order."""
+    routine, first = add_routine(choreographer), wandering(dancers[:200], 0)["changes"]
+    call(200, choreographer, "POST", f"{routine}/placements", {"changes": first})
+    proposed, newer = [
+        [{**it, "spot": {**it["spot"], "x": it["spot"]["x"] + by}} for it in first] for by in [1, 2]
+    ]
+    revision = call(201, captain, "POST", f"{routine}/revisions", {"changes": proposed[::-1]})["id"]
+    call(200, choreographer, "POST", f"{routine}/placements", {"changes": newer})
+    assert call(409, choreographer, "POST", f"/revisions/{revision}/approve")["conflicts"] == [
+        {"dancer_id": was["dancer_id"], "count": was["count"],
+         "was": was["spot"], "now": now["spot"], "proposed": wanted["spot"]}
+        for was, now, wanted in zip(first, newer, proposed)
+    ]
+    call(200, choreographer, "POST", f"/revisions/{revision}/approve?overwrite=2")
+    assert placements_of(captain, routine) == proposed
+
+
 def draw_full_routine(rng, dancers, size):
     """Returns 10,000 placements for a cast of this size, who each stand on a spot of their own."""
     return [
@@ -164,6 +182,7 @@ def main():
     largest(choreographer, captain, dancers)
     rewrite(choreographer, captain, dancers)
     delay(choreographer, captain, dancers)
+    stale(choreographer, captain, dancers)
 
 
 servers = [

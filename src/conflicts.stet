@@ -1,0 +1,78 @@
+// Which of a revision's changes would discard work that was done after it was proposed.
+import json { Json }
+import ./charts { Change, Chart, is_placed_after }
+import ./paths { Count, Mark, Spot }
+
+// For each of a revision's changes, in order, the placement that was there when it was proposed.
+pub type Baseline = distinct List<Spot?>
+pub Baseline is Json { is_saved = true }
+
+pub fn baseline_of(changes: [Change], chart: Chart) -> Baseline {
+  Baseline(changes.map(change => chart.spot_of(change.dancer_id, change.count)))
+}
+
+pub data Conflict { dancer_id: Int, count: Count, was: Spot?, now: Spot?, proposed: Spot? }
+pub Conflict is Json { writes_null = true }
+
+// Returns all of the conflicts, by dancer and then count.
+pub fn find(changes: [Change], baseline: Baseline, current: Chart) -> List<Conflict> {
+  require baseline.value.size == changes.size
+  claim every it: Conflict {
+    result.has(it)
+      == (it.now != it.was
+        and it.now != it.proposed
+        and it.now == current.spot_of(it.dancer_id, it.count)
+        and any i, change in changes {
+          change == Change { dancer_id: it.dancer_id, count: it.count, spot: it.proposed }
+            and it.was == baseline.value[i]
+        })
+  }
+
+  var found = List<Conflict>()
+  for i, Change { dancer_id, count, spot: proposed } in changes {
+    (was, now) = (baseline.value[i], current.spot_of(dancer_id, count))
+    if now != was and now != proposed {
+      found.push(Conflict { dancer_id, count, was, now, proposed })
+    }
+  }
+
+  found.sorted_by(conflict => (conflict.dancer_id, conflict.count))
+}
+
+// This says nothing of how a conflict is defined: if none is found, then whatever was placed or
+// removed since the proposal stays that way once the changes are made.
+pub proof fn newer_work_is_kept(
+  changes: [Change],
+  proposed_on: Chart,
+  current: Chart,
+  dancer_id: Int,
+  mark: Mark,
+) {
+  require find(changes, baseline_of(changes, proposed_on), current).is_empty()
+  require current.places(dancer_id, mark) != proposed_on.places(dancer_id, mark)
+  claim is_placed_after(current, changes, dancer_id, mark) == current.places(dancer_id, mark)
+
+  (was, now) = (proposed_on.spot_of(dancer_id, mark.count), current.spot_of(dancer_id, mark.count))
+  found = find(changes, baseline_of(changes, proposed_on), current)
+  prove every change in changes {
+    if change.dancer_id == dancer_id and change.count == mark.count { change.spot == now }
+  } by {
+    prove not found.has(Conflict { dancer_id, count: mark.count, was, now, proposed: change.spot })
+  }
+
+  same_spot_alters_nothing(changes, current, dancer_id, mark)
+}
+
+proof fn same_spot_alters_nothing(changes: [Change], chart: Chart, dancer_id: Int, mark: Mark) {
+  require every change in changes {
+    if change.dancer_id == dancer_id and change.count == mark.count {
+      (change.spot == some(Spot { x: mark.x, y: mark.y })) == chart.places(dancer_id, mark)
+    }
+  }
+
+  claim is_placed_after(chart, changes, dancer_id, mark) == chart.places(dancer_id, mark)
+
+  if not changes.is_empty() {
+    same_spot_alters_nothing(changes[..changes.size - 1], chart, dancer_id, mark)
+  }
+}
