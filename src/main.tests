@@ -253,6 +253,14 @@ test "names and notes are limited in characters, and odd input is refused cleanl
   })
 }
 
+test "a member's name can't be blank" {
+  with_server(() => {
+    choreographer = add_team("Comets")
+    expect choreographer.client.post("/members", `{"name":" ","role":"dancer"}`).status() == 400
+    expect add_member(choreographer, " P ", "dancer").client.get("/me").text_at("name") == " P "
+  })
+}
+
 // ## Routines
 
 pub fn limits(tempo: Int = 120, min_spacing: Int = 50, top_speed: Int = 300) -> Text {
