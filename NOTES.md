@@ -58,4 +58,6 @@
 - Revoking a member who has no token still ends the tokens that come from them.
 - A version's time is when its request began to wait for its turn, so order versions by their numbers.
 - Names have 1 to 100 characters and needn't be unique, and a note has up to 1,000.
+- A new name that's only spaces, tabs or line breaks gets 400. That includes Unicode's, such as a no-break
+  space, but not zero-width characters. Other names are kept as sent, and stored blank ones still read.
 - Teams, members, routines, revisions and versions are never deleted or renamed.

@@ -2,6 +2,7 @@
 import error
 import json { Json }
 import sql { Row }
+import unicode
 import server/auth
 import server/db { Page, Tx }
 import server/http { Created }
@@ -20,7 +21,10 @@ pub fn add_routes(edit router: http.Router<Bearer>) {
   router.change("DELETE /members/:id/token", revoke_token)
 }
 
-pub type Name = Text where 1 <= it.char_count() <= 100
+// A new name. Stored ones are read as Text, since older ones may be blank.
+pub type Name = Text
+  where 1 <= it.char_count() <= 100, not unicode.trim(it).is_empty(), "can't be blank"
+
 pub type Paging = owned.Wanted<100>
 
 pub data NewMember is Json { name: Name, role: Role }
