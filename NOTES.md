@@ -1,24 +1,9 @@
 # Notes
 
 ## Open questions about the spec
-- **Where is a dancer before their first placement, and after their last?** The spec only speaks of
-  what's between. Here they stand on that spot, and others have to keep clear of it. There's no
-  "off stage", so to take a dancer off, place them in the wings.
-- **Does "a revision is rejected" cover a choreographer's own changes?** Here it does: placing dancers,
-  or changing the tempo, the spacing or the top speed, passes the same check.
-- **What becomes of a revision that fails its recheck at approval?** Here the approval is refused and
-  the revision stays pending, so it can be approved once the way is clear, or declined.
-- **Does "across all routines" go beyond one team?** Here it doesn't. A token belongs to one member of
-  one team, so someone who works with two teams has two tokens.
-- **May a team learn how busy the others are?** Here it can. Members, routines and revisions are numbered
-  across all teams, so the gaps in a team's ids show how many the others have added, though not what.
-- **May the admin enter a team?** Here they can, by issuing any choreographer's token, even a leaver's.
-  That's how a lost token is replaced. Otherwise a team that lost its last one would be shut out for good.
-- **Should a team have a quota?** Here it has none, so one team can fill the disk or slow the others. With
-  100 pending revisions of 10,000 changes each, 40 requests at once for `/pending-moves` held another team
-  up for 8 seconds. A limit on a team's open requests would help, but could refuse a large cast at rehearsal.
-  The slowest page found takes about 12 seconds alone: 100 revisions that each hand one dancer's 10,000
-  placements to another.
+- **Should a choreographer be able to replace another choreographer's token?** Here they can. The new one
+  comes from them, so a leaver who does that to all the others first can't be removed until the admin
+  issues one of those a token.
 
 ## Rules that must always hold
 1. No two dancers in a routine are ever closer than its minimum spacing, on a count or between counts.
@@ -37,6 +22,17 @@
     routine's present version, even when requests arrive together.
 
 ## Other rules
+The owner has settled these:
+- A dancer stands on their first spot until that count, and on their last one afterwards, and others have
+  to keep clear. There's no "off stage", so to take a dancer off, place them in the wings.
+- A choreographer's own changes, to placements or to limits, pass the same check as a revision.
+- A revision that fails its recheck at approval stays pending, so it can be approved later, or declined.
+- "All routines" means one team's. Someone who works with two teams has two tokens.
+- Ids may be numbered across teams, so the gaps in a team's show how many rows the others have added.
+- The admin may issue any choreographer's token, even a leaver's, and so can enter any team.
+- Teams have no quotas.
+
+The builder chose these:
 - Exactly the minimum spacing, and exactly the top speed, are allowed.
 - A rejection names one hazard, which needn't be the earliest. Speeds are checked before spacing. For a
   collision, the moment is the pair's closest in the first stretch between placements where they're too
@@ -58,6 +54,5 @@
 - Revoking a member who has no token still ends the tokens that come from them.
 - A version's time is when its request began to wait for its turn, so order versions by their numbers.
 - Names have 1 to 100 characters and needn't be unique, and a note has up to 1,000.
-- A new name that's only spaces, tabs or line breaks gets 400. That includes Unicode's, such as a no-break
-  space, but not zero-width characters. Other names are kept as sent, and stored blank ones still read.
+- In a name, Unicode's spaces and line breaks count as blank too, but zero-width characters don't.
 - Teams, members, routines, revisions and versions are never deleted or renamed.

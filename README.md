@@ -110,6 +110,13 @@ the middle of the floor, from -10,000 to 10,000. `tempo` is counts a minute, fro
 holds up to 200 dancers and 10,000 placements. A request may have 20,000 changes, in up to 4 MB, which is
 enough to replace all of those. That takes about a second.
 
+A new name for a team, a member or a routine gets 400 if it's only spaces, tabs or line breaks. Other names
+are kept as sent, and blank ones that are already stored still read.
+
+Teams have no quotas, so one team's heavy requests can slow the others, and it can fill the disk. With 100
+pending revisions of 10,000 changes each, 40 requests at once for `/pending-moves` held another team up
+for 8 seconds. The slowest such page that we've found takes about 12 seconds alone.
+
 ## What's proved, and what's only tested
 The numbers in brackets are those of the rules in NOTES.md.
 
@@ -179,5 +186,6 @@ deleted. [5, 12]
 - That no reply to a dancer depends on where others go or on a pending revision, and that none to another
   team depends on an approval. Each is played in two worlds that differ in just that. Timing isn't
   compared, and ids do give away some counts (see NOTES.md). [7]
+- That blank names are refused, and that tokens, revisions and names from older builds still work.
 - The limits on a routine's size, at their edges, through the built server, and that one request can
   turn a full routine into any other.
