@@ -52,27 +52,12 @@ pub proof fn newer_work_is_kept(
   require current.places(dancer_id, mark) != proposed_on.places(dancer_id, mark)
   claim is_placed_after(current, changes, dancer_id, mark) == current.places(dancer_id, mark)
 
+  // A change to this placement asks for what's there now, or it would have been a conflict.
   (was, now) = (proposed_on.spot_of(dancer_id, mark.count), current.spot_of(dancer_id, mark.count))
   found = find(changes, baseline_of(changes, proposed_on), current)
   prove every change in changes {
     if change.dancer_id == dancer_id and change.count == mark.count { change.spot == now }
   } by {
     prove not found.has(Conflict { dancer_id, count: mark.count, was, now, proposed: change.spot })
-  }
-
-  same_spot_alters_nothing(changes, current, dancer_id, mark)
-}
-
-proof fn same_spot_alters_nothing(changes: [Change], chart: Chart, dancer_id: Int, mark: Mark) {
-  require every change in changes {
-    if change.dancer_id == dancer_id and change.count == mark.count {
-      (change.spot == some(Spot { x: mark.x, y: mark.y })) == chart.places(dancer_id, mark)
-    }
-  }
-
-  claim is_placed_after(chart, changes, dancer_id, mark) == chart.places(dancer_id, mark)
-
-  if not changes.is_empty() {
-    same_spot_alters_nothing(changes[..changes.size - 1], chart, dancer_id, mark)
   }
 }

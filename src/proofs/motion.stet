@@ -77,6 +77,7 @@ proof fn together_on_mark(a: Path, b: Path, mark: Mark) {
   if a.marks.has(mark) { is_on_own_mark(a, mark) } else { is_on_own_mark(b, mark) }
   (p, q) = (position(a, t), position(b, t))
   if p.is_on(mark) {
+    // The same argument covers x and y.
     same_ratio(p.x, p.scale, mark.x, 1, q.x, q.scale)
     same_ratio(p.y, p.scale, mark.y, 1, q.y, q.scale)
   } else {
@@ -118,7 +119,7 @@ proof fn together_throughout(a: Path, b: Path, t: Time) {
       leg_b,
       if end == leg_a.end { a.marks[next_a] } else { b.marks[next_b] },
     )
-    prove legs_meet(leg_a, leg_b, at_count(end))
+    prove legs_meet(leg_a, leg_b, at_count(end))  // So they end the stretch together.
   }
 
   // If an end isn't a mark, both stand still.
