@@ -1,9 +1,9 @@
 # Notes
 
 ## Open questions about the spec
-- **Should a choreographer be able to replace another choreographer's token?** Here they can. The new one
-  comes from them, so a leaver who does that to all the others first can't be removed until the admin
-  issues one of those a token.
+- **Which of a plan's own `changes` are "otherwise invalid today"?** Here, two for one dancer and count are
+  merged or get `overlap`, and over 20,000 get `plan_too_large`, though placing gives 400 for both. Removing a
+  placement that the routine lacks gets 400, even if one of the plan's revisions adds or removes it.
 
 ## Rules that must always hold
 1. No two dancers in a routine are ever closer than its minimum spacing, on a count or between counts.
@@ -19,7 +19,12 @@
     anything, even in a change that had already begun.
 11. No revoking or demoting, even two at once, leaves a team without a choreographer who can sign in.
 12. Approval never overwrites a conflicting placement unless the choreographer asked for that on the
-    routine's present version, even when requests arrive together.
+    routine's present version, even when requests arrive together. Nor does adoption.
+13. A trial changes nothing, invents no hazard, and leaves none out, up to its 1,000.
+14. While the routine and the revisions stay as they were, a plain adoption of a tried plan succeeds just when
+    the trial listed no hazard and no conflict.
+15. An adoption makes every change and approves every revision, or does nothing. No revision is applied twice,
+    or once declined or withdrawn, even when requests arrive together.
 
 ## Other rules
 The owner has settled these:
@@ -31,6 +36,7 @@ The owner has settled these:
 - Ids may be numbered across teams, so the gaps in a team's show how many rows the others have added.
 - The admin may issue any choreographer's token, even a leaver's, and so can enter any team.
 - Teams have no quotas.
+- A choreographer may replace another's token. The admin is then the way back in.
 
 The builder chose these:
 - Exactly the minimum spacing, and exactly the top speed, are allowed.
@@ -40,13 +46,15 @@ The builder chose these:
   or a speed is rounded to a thousandth, but never onto its limit.
 - A proposal is checked against the routine as it stands, without other pending revisions. An unsafe one
   isn't kept.
-- A request is refused if it has two changes for one dancer and count, or removes a placement that isn't
-  there. But if that placement has gone by the time of approval, the rest of the revision still applies.
+- Placing or proposing is refused if it has two changes for one dancer and count, or removes a placement that
+  isn't there. But if that placement has gone by the time of approval or adoption, the rest still applies.
+- A plan's part or limit that's null gets 400. A routine that isn't the team's gets 404 after a 400 for the
+  plan's form, and before one for a change's dancer, removal or missing `spot`, as in placing.
 - An `overwrite` that's negative or huge is just another version. An empty one gets 400. That 400 comes
   before the revision is looked up, and so before its refusals.
 - A revision "moves" a dancer who'd be somewhere else at some instant, or would join or leave the routine.
   A pending one that moves nobody is listed with no dancers, and one that's unsafe or stale is still listed.
-- Each accepted change to a routine makes a new version, even if it alters nothing.
+- Each accepted change to a routine makes a new version, even if it alters nothing, as an empty plan does.
 - A dancer can tell from a routine's `version` that it has changed, even if their own path hasn't.
 - Any member can be placed, whatever their role. Only captains propose, since choreographers needn't.
 - Someone leaves by having their token revoked. Their name, placements and pending revisions stay.

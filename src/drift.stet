@@ -74,6 +74,27 @@ pub fn Drift.find_inside(self, start: Boundary, end: Boundary) -> Instant? {
   none
 }
 
+pub fn Drift.is_still(self) -> Bool { @dx == 0 and @dy == 0 }
+
+// On a whole count, this needs no big integers.
+pub fn Drift.is_inside_on(self, count: Count) -> Bool {
+  (x, y) = (i128(@x + @dx * count), i128(@y + @dy * count))
+  x * x + y * y < i128(@radius) * @radius
+}
+
+// An exact squared distance, of over / under.
+pub data Square { over: Integer, under: Integer }
+
+// How far the point is from the origin, once every length is divided by the scale.
+pub fn Drift.square_at(self, at: Instant, scale: Int) -> Square {
+  (x, y) = (@x * at.per + @dx * at.ticks, @y * at.per + @dy * at.ticks)
+  Square { over: product(x, x).add(product(y, y)), under: product(scale * at.per, scale * at.per) }
+}
+
+pub fn Square.is_less_than(self, other: Square) -> Bool {
+  @over.mul(other.under).compare(other.over.mul(@under)) < 0
+}
+
 // Rounds a time at which the point is inside to a thousandth of a count, or as much more finely as
 // it takes to stay inside.
 pub fn Drift.round_inside(self, at: Instant, start: Count, end: Count) -> Instant {

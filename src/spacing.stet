@@ -85,7 +85,7 @@ pub fn find_near_miss(a: Path, b: Path, spacing: Spacing) -> NearMiss? {
 }
 
 // Every length is multiplied by both legs' scales, which keeps it whole.
-fn gap_between(a: Leg, b: Leg, spacing: Spacing) -> Drift {
+pub fn gap_between(a: Leg, b: Leg, spacing: Spacing) -> Drift {
   Drift {
     x: a.x * b.scale - b.x * a.scale,
     y: a.y * b.scale - b.y * a.scale,
