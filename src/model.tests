@@ -109,3 +109,69 @@ pub fn Floor.distance(self, first: Int, second: Int, time: F64) -> F64 {
   (x, y) = (F64(from.0) + F64(to.0 - from.0) * share, F64(from.1) + F64(to.1 - from.1) * share)
   (x * x + y * y).sqrt() / F64(fine)
 }
+
+// ## Every hazard
+
+// A sprint has one dancer, and a spell has two. The size is a speed or a distance.
+pub data Danger { count: F64, dancers: List<Int>, until_count: Int? = none, size: F64 }
+
+// At this time, the squared distance is over / under.
+data Nearest { time: F64, over: i128, under: i128 }
+
+// A pair can only be closest on a count, or as one passes the other between two. So this lists
+// those moments in order, and splits them wherever the pair is clear.
+fn Floor.spells(self, first: Int, second: Int) -> List<Danger> {
+  (a, b, least) = (@track(first), @track(second), (@min_spacing * fine).pow(2))
+  var moments = List<Nearest>()
+  for count in 0..=last_count {
+    from = minus(a[count], b[count])
+    moments.push(Nearest { time: F64(count), over: dot(from, from), under: 1 })
+    if count == last_count { break }
+
+    to = minus(a[count + 1], b[count + 1])
+    (step, twice_area) = (minus(to, from), from.0 * to.1 - from.1 * to.0)
+    if dot(from, step) < 0 and dot(to, step) > 0 {
+      time = F64(count * dot(step, step) - dot(from, step)) / F64(dot(step, step))
+      moments.push(Nearest { time, over: twice_area.pow(2), under: dot(step, step) })
+    }
+  }
+
+  var found = List<Danger>()
+  for spell in moments.split_where(it => it.over >= least * it.under) {
+    closest = spell.first_where(it => {
+      spell.all(other => it.over * other.under <= other.over * it.under)
+    }) else continue
+
+    found.push(Danger {
+      count: (closest.time * 1000.0).round() / 1000.0,
+      dancers: [first, second],
+      size: @distance(first, second, closest.time),
+    })
+  }
+
+  found
+}
+
+// In the order that a trial lists them.
+pub fn Floor.dangers(self) -> List<Danger> {
+  var found = List<Danger>()
+  for dancer in @dancers() {
+    path = @path(dancer)
+    for i in 1..path.size {
+      count = path[i - 1].count
+      if not @sprints_on(dancer, count) { continue }
+      found.push(Danger {
+        count: F64(count),
+        dancers: [dancer],
+        until_count: path[i].count,
+        size: @speed(dancer, count),
+      })
+    }
+
+    for other in @dancers() {
+      if dancer < other { found.append(@spells(dancer, other)) }
+    }
+  }
+
+  found.sorted_by(it => (it.count, it.dancers.size, it.dancers[0], it.dancers.sum()))
+}

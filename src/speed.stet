@@ -28,7 +28,13 @@ fn Move.squared_length(self) -> Int {
   across * across + along * along
 }
 
-// Returns the first move that's over the top speed. One at exactly that speed is allowed.
+// A move at exactly the top speed is allowed.
+fn Move.is_sprint(self, tempo: Tempo, top_speed: Speed) -> Bool {
+  reach = i128(top_speed) * 60 * (@to.count - @from.count)
+  @squared_length() * tempo * tempo > reach * reach
+}
+
+// Returns the first move that's over the top speed.
 pub fn find_sprint(path: Path, tempo: Tempo, top_speed: Speed) -> Move? {
   claim (result is none) == keeps_pace(path, tempo, top_speed)
   claim if result is some(move) {
@@ -37,11 +43,21 @@ pub fn find_sprint(path: Path, tempo: Tempo, top_speed: Speed) -> Move? {
 
   for i in 1..path.marks.size {
     move = Move { from: path.marks[i - 1], to: path.marks[i] }
-    reach = i128(top_speed) * 60 * (move.to.count - move.from.count)
-    if move.squared_length() * tempo * tempo > reach * reach { return move }
+    if move.is_sprint(tempo, top_speed) { return move }
   }
 
   none
+}
+
+// Returns every move that's over the top speed.
+pub fn all_sprints(path: Path, tempo: Tempo, top_speed: Speed) -> List<Move> {
+  var sprints = List<Move>()
+  for i in 1..path.marks.size {
+    move = Move { from: path.marks[i - 1], to: path.marks[i] }
+    if move.is_sprint(tempo, top_speed) { sprints.push(move) }
+  }
+
+  sprints
 }
 
 // The move's speed in centimeters a second, for people to read.
