@@ -31,6 +31,15 @@ fn is_over_size(chart: Chart) -> Bool {
   sizes.count(size => size > 0) > max_dancers or sizes.sum() > max_placements
 }
 
+pub fn require_room(chart: Chart) {
+  if is_over_size(chart) {
+    fail error.conflict(
+      "A routine may have up to {max_dancers} dancers and {max_placements} placements.",
+      code: "routine_full",
+    )
+  }
+}
+
 // Fails with the reason for the caller, unless a routine may have this chart.
 pub fn require_safe(caller: Lead, edit tx: Tx, take chart: Chart) -> SafeChart {
   claim if succeeds { identical(result.chart, chart) }
@@ -39,13 +48,7 @@ pub fn require_safe(caller: Lead, edit tx: Tx, take chart: Chart) -> SafeChart {
     chart.has_hazard(hazard) and quoted == chart.limits
   }
 
-  if is_over_size(chart) {
-    fail error.conflict(
-      "A routine may have up to {max_dancers} dancers and {max_placements} placements.",
-      code: "routine_full",
-    )
-  }
-
+  require_room(chart)
   limits = chart.limits
   match charts.check(chart) {
     :safe(safe) => safe

@@ -26,9 +26,15 @@ pub data SentChange is Json { dancer_id: Int, count: Count, spot: Spot?? }
 
 pub type SentChanges = List<SentChange> where 1 <= it.size <= book.max_changes
 
-// Fails unless each is for one of the team's members, and for a count that no other is for, and
-// removes only a placement that the chart has.
-pub fn read_for(caller: Member, edit tx: Tx, sent: SentChanges, chart: Chart) -> List<Change> {
+// Fails unless each is for one of the team's members, and removes only a placement that the chart
+// has. Two for one dancer and count are refused too, unless the caller will merge them.
+pub fn read_for(
+  caller: Member,
+  edit tx: Tx,
+  sent: [SentChange],
+  chart: Chart,
+  allows_repeats: Bool = false,
+) -> List<Change> {
   claim if succeeds {
     result.size == sent.size and every i, change in result {
       change.dancer_id == sent[i].dancer_id
@@ -48,7 +54,7 @@ pub fn read_for(caller: Member, edit tx: Tx, sent: SentChanges, chart: Chart) ->
       fail invalid(index, "dancer_id", "That dancer isn't on the team.")
     }
 
-    if seen.has((dancer_id, count)) {
+    if not allows_repeats and seen.has((dancer_id, count)) {
       fail invalid(index, "count", "An earlier change is for the same dancer and count.")
     }
 

@@ -51,7 +51,7 @@ data Placements is Json { changes: SentChanges }
 fn place(caller: Choreographer, edit tx: Tx, id: Id<Routines>, sent: Placements) -> Routine {
   // All that was sent is made, and the limits stay as they are.
   claim before book.revise(_, _, target, _, limits, made, _) {
-    last changes.read_for(_, _, asked, _) returned accepted
+    last changes.read_for(_, _, asked, _, _) returned accepted
       and asked == sent.changes
       and made == accepted
       and limits == target.limits

@@ -16,6 +16,7 @@ import ./formations
 import ./history
 import ./members
 import ./pending
+import ./plans
 import ./refusals
 import ./revisions
 import ./routines
@@ -54,6 +55,7 @@ fn add_routes(edit router: http.Router<access.Bearer>) {
   routines.add_routes(edit router)
   formations.add_routes(edit router)
   revisions.add_routes(edit router)
+  plans.add_routes(edit router)
   history.add_routes(edit router)
   pending.add_routes(edit router)
   router.health("/healthz", () => true)

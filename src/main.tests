@@ -577,6 +577,14 @@ test "an unsafe proposal is rejected, and isn't kept" {
   })
 }
 
+pub fn plan(revision_ids: [Int], each_change: [Text] = [], new_limits: Str = "\{}") -> Text {
+  json.object()
+    .put("revisions", revision_ids)
+    .raw("changes", "[{each_change.join(",")}]")
+    .raw("limits", new_limits)
+    .finish()
+}
+
 // ## Decisions
 
 pub fn decide(by: Person, revision: Int, verb: Str) -> Reply {
@@ -986,6 +994,10 @@ fn set_up_team(name: Str) -> Customer {
   _ = choreographer.client.get("/routines/{routines[0]}/versions/1")
   _ = choreographer.client.patch("/routines/{routines[0]}/limits", `{"tempo":100}`)
   _ = choreographer.client.put("/members/{bo.id}/role", `{"role":"dancer"}`)
+
+  tried = propose(captain, routines[0], [at(ann, 8, 0, 0)]).int_at("id")
+  clash = plan([tried], [at(bo, 8, 0, 0)])
+  expect captain.client.post("/routines/{routines[0]}/trial", clash).int_at("hazards.size") == 1
 
   noted =
     json.object().put("note", "{name} idea").raw("changes", "[{at(bo, 8, 200, 100)}]").finish()

@@ -1,4 +1,4 @@
-// What a caller is told when their change would be unsafe, or would discard newer work.
+// What a caller is told when their change is unsafe, contradicts itself or discards newer work.
 import error
 import json { Json }
 import server/db { Tx }
@@ -7,9 +7,10 @@ import ./access { Member }
 import ./charts { Hazard, Limits }
 import ./conflicts { Conflict }
 import ./members { Named }
+import ./merging { Overlap }
 
 // A collision has a count and a distance. A sprint lasts from count to until_count, at a speed.
-data Refusal is Json {
+pub data Refusal is Json {
   error: Text,
   code: Text,
   dancers: List<Named>,
@@ -23,14 +24,32 @@ const attachment: Str = "refusal"
 
 // The names go in an attachment, which keeps them out of the log.
 pub fn of_hazard(caller: Member, edit tx: Tx, hazard: Hazard, limits: Limits) -> error.Error {
-  refusal = describe(caller, edit tx, hazard, limits)
+  refusal = describe_all(caller, edit tx, [hazard], limits)[0]
   error.with_attachment(error.conflict("unsafe"), attachment, json.encode(refusal).into_bytes())
 }
 
-fn describe(caller: Member, edit tx: Tx, hazard: Hazard, limits: Limits) -> Refusal {
+pub fn describe_all(
+  caller: Member,
+  edit tx: Tx,
+  hazards: [Hazard],
+  limits: Limits,
+) -> List<Refusal> {
+  var ids = List<Int>()
+  for hazard in hazards {
+    match hazard {
+      :too_fast(dancer, _) => ids.push(dancer)
+      :too_close(first, second, _) => ids.extend([first, second])
+    }
+  }
+
+  dancers = Map.of(members.all_named(caller, edit tx, ids), dancer => (dancer.id.value, dancer))
+  hazards.map(hazard => describe(hazard, dancers, limits))
+}
+
+fn describe(hazard: Hazard, dancers: Map<Int, Named>, limits: Limits) -> Refusal {
   match hazard {
     :too_fast(dancer_id, move) => {
-      dancer = members.named(caller, edit tx, dancer_id)
+      dancer = dancers[dancer_id]
       Refusal {
         error: "{dancer.name} would go faster than {limits.top_speed} cm/s "
           + "from count {move.from.count} to count {move.to.count}.",
@@ -42,8 +61,7 @@ fn describe(caller: Member, edit tx: Tx, hazard: Hazard, limits: Limits) -> Refu
       }
     }
     :too_close(first_id, second_id, miss) => {
-      first = members.named(caller, edit tx, first_id)
-      second = members.named(caller, edit tx, second_id)
+      (first, second) = (dancers[first_id], dancers[second_id])
       count = miss.rounded.count()
       Refusal {
         error: "{first.name} and {second.name} would be closer than {limits.min_spacing} cm "
@@ -64,6 +82,18 @@ fn round_over(n: F64, limit: Int) -> F64 {
 
 fn round_under(n: F64, limit: Int) -> F64 {
   min((n * 1000.0).round(), F64(limit) * 1000.0 - 1.0) / 1000.0
+}
+
+data Overlapping is Json { error: Text, code: Text, overlaps: List<Overlap> }
+
+pub fn of_overlaps(take overlaps: List<Overlap>) -> error.Error {
+  refusal = Overlapping {
+    error: "Two of the plan's changes ask different things for one dancer and count.",
+    code: "overlap",
+    overlaps,
+  }
+
+  error.with_attachment(error.conflict("overlap"), attachment, json.encode(refusal).into_bytes())
 }
 
 data Stale is Json { error: Text, code: Text, version: Int, conflicts: List<Conflict> }

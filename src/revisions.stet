@@ -32,7 +32,7 @@ pub type Status = pending | approved | declined | withdrawn
 pub Status is Json
 pub Status is Row
 
-data Revision is Json, Row {
+pub data Revision is Json, Row {
   id: Id<Revisions>,
   routine_id: Id<Routines>,
   note: Text,
@@ -54,7 +54,7 @@ data Proposal is Json { note: Note = "", changes: SentChanges }
 fn propose(caller: Captain, edit tx: Tx, id: Id<Routines>, sent: Proposal) -> Created<Revision> {
   // The changes that are kept are all that were sent, and the ones that were checked.
   claim before changes.to_store(kept) {
-    last changes.read_for(_, _, asked, _) returned accepted
+    last changes.read_for(_, _, asked, _, _) returned accepted
       and asked == sent.changes
       and kept == accepted
   }
@@ -109,24 +109,27 @@ fn show_revision(caller: Lead, edit tx: Tx, id: Id<Revisions>) -> WholeRevision 
 
 // ## Decisions
 
-data StoredRevision is Row {
+pub data StoredRevision is Row {
   revision: Revision,
   changes: StoredChanges,
   baseline: json.AsText<Baseline>?,
 }
 
 // One that was proposed before baselines were kept has no conflicts.
-fn StoredRevision.conflicts_with(self, current: Chart) -> List<Conflict> {
+pub fn StoredRevision.conflicts_with(self, current: Chart) -> List<Conflict> {
   baseline = @baseline else return []
   conflicts.find(changes.from_store(@changes), baseline.value, current)
 }
 
-fn find_pending(caller: Lead, edit tx: Tx, id: Id<Revisions>) -> StoredRevision {
-  found = error.found(tx.find<StoredRevision>(caller.revisions(), id))
-  if found.revision.status is not :pending {
+pub fn require_pending(status: Status) {
+  if status is not :pending {
     fail error.conflict("That revision is no longer pending.", code: "not_pending")
   }
+}
 
+pub fn find_pending(caller: Lead, edit tx: Tx, id: Id<Revisions>) -> StoredRevision {
+  found = error.found(tx.find<StoredRevision>(caller.revisions(), id))
+  require_pending(found.revision.status)
   found
 }
 

@@ -1,0 +1,135 @@
+// A plan is some pending revisions, further changes and new limits, which are all made together.
+import error
+import format
+import json { Json }
+import sql { Row }
+import server/db { Tx }
+import server/http
+import server/row_ids { Id }
+import server/verbs { Verbs }
+import ./access { Bearer, Lead, Revisions, Routines }
+import ./book
+import ./changes { SentChange }
+import ./charts { Change, Chart, Limits }
+import ./conflicts { Conflict }
+import ./hazards
+import ./merging
+import ./refusals { Refusal }
+import ./revisions { Status, StoredRevision }
+import ./routines { Routine }
+import ./spacing { Spacing }
+import ./speed { Speed, Tempo }
+
+const max_revisions = 100
+const max_hazards = 1_000
+
+pub fn add_routes(edit router: http.Router<Bearer>) {
+  router.with(book.checking, group => { group.query("POST /routines/:id/trial", try_plan) })
+}
+
+// ## Reading a plan
+
+data SentLimits { tempo: Tempo? = none, min_spacing: Spacing? = none, top_speed: Speed? = none }
+SentLimits is Json { null_is_none = false }
+
+fn SentLimits.applied_to(self, present: Limits) -> Limits {
+  Limits {
+    tempo: @tempo else present.tempo,
+    min_spacing: @min_spacing else present.min_spacing,
+    top_speed: @top_speed else present.top_speed,
+  }
+}
+
+type RevisionIds = List<Id<Revisions>>
+  where it.size <= max_revisions, Set.of(it).size == it.size, "can't repeat an id"
+
+data SentPlan is Json {
+  revisions: RevisionIds = [],
+  changes: List<SentChange> = [],
+  limits: SentLimits = SentLimits {},
+}
+
+// The revisions are in order of id. The changes are theirs and the further ones, merged.
+data Plan { revisions: List<StoredRevision>, changes: List<Change>, limits: Limits }
+
+data Outline is Row { status: Status, size: Int }
+
+// The revisions could have millions of changes between them, so this looks before any are read.
+fn require_readable(caller: Lead, edit tx: Tx, routine: Routine, sent: SentPlan) {
+  outlines = tx.all<Outline>("""
+    select status, jsonb_array_length(changes) as size from {caller.revisions()}
+    where routine_id = {routine.id} and id = any({sent.revisions})
+    """)
+  if outlines.size != sent.revisions.size { fail error.not_found() }
+  for outline in outlines { revisions.require_pending(outline.status) }
+  if outlines.sum(outline => outline.size) + sent.changes.size > book.max_changes {
+    fail error.conflict(
+      "A plan may have up to {book.max_changes} changes, counting its revisions' and any repeats.",
+      code: "plan_too_large",
+    )
+  }
+}
+
+fn read_plan(caller: Lead, edit tx: Tx, routine: Routine, current: Chart, sent: SentPlan) -> Plan {
+  var asked = changes.read_for(caller.member, edit tx, sent.changes, current, allows_repeats: true)
+  require_readable(caller, edit tx, routine, sent)
+
+  var included = List<StoredRevision>()
+  for id in sent.revisions.sorted_by(id => id.value) {
+    pending = revisions.find_pending(caller, edit tx, id)
+    asked.extend(changes.from_store(pending.changes))
+    included.push(pending)
+  }
+
+  merged = merging.merge(asked)
+  if not merged.overlaps.is_empty() { fail refusals.of_overlaps(merged.overlaps) }
+  Plan {
+    revisions: included,
+    changes: merged.changes,
+    limits: sent.limits.applied_to(routine.limits),
+  }
+}
+
+fn Plan.outcome(self, current: Chart) -> Chart {
+  Chart { ..current.revised(@changes), limits: @limits }
+}
+
+data PlanConflict is Json { revision_id: Id<Revisions>, conflict: format.Flat<Conflict> }
+
+fn Plan.conflicts_with(self, current: Chart) -> List<PlanConflict> {
+  var found = List<PlanConflict>()
+  for pending in @revisions {
+    for conflict in pending.conflicts_with(current) {
+      found.push(PlanConflict { revision_id: pending.revision.id, conflict: format.Flat(conflict) })
+    }
+  }
+
+  found.sorted_by(
+    it => (it.conflict.value.dancer_id, it.conflict.value.count, it.revision_id.value)
+  )
+}
+
+// ## Trying
+
+data Trial is Json {
+  version: Int,
+  hazards: List<Refusal>,
+  more_hazards: Bool,
+  conflicts: List<PlanConflict>,
+}
+
+fn try_plan(caller: Lead, edit tx: Tx, id: Id<Routines>, sent: SentPlan) -> Trial {
+  routine = routines.find(caller.member, edit tx, id)
+  current = book.load(caller, edit tx, routine)
+  plan = read_plan(caller, edit tx, routine, current, sent)
+  outcome = plan.outcome(current)
+  book.require_room(outcome)
+
+  found = hazards.list(outcome, max_hazards)
+  Trial {
+    version: routine.version,
+    hazards: refusals.describe_all(caller.member, edit tx, found.hazards, plan.limits),
+    more_hazards: found.has_more,
+    conflicts: plan.conflicts_with(current),
+  }
+}

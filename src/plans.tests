@@ -1,0 +1,204 @@
+import keys
+import server/scenarios { Reply }
+import ./main {
+  Person, Troupe, add_member, add_team, add_troupe, at, chart, decide, fake_keys, place, plan,
+  post_routine, propose, removal, with_server,
+}
+
+with scenarios
+with Keys, keys.KeyChecks = fake_keys()
+
+// An empty routine, and dancers who were added in this order.
+data Stage { troupe: Troupe, routine: Int, p: Person, q: Person, t: Person }
+
+fn Stage.new() -> Stage {
+  troupe = add_troupe()
+  Stage {
+    routine: post_routine(troupe.choreographer, "Finale").int_at("id"),
+    p: troupe.ann,
+    q: troupe.bo,
+    t: add_member(troupe.choreographer, "Tam", "dancer"),
+    troupe,
+  }
+}
+
+fn Stage.make(self, each_change: [Text]) {
+  expect place(@troupe.choreographer, @routine, each_change).status() == 200
+}
+
+fn Stage.suggest(self, each_change: [Text]) -> Int {
+  propose(@troupe.captain, @routine, each_change).int_at("id")
+}
+
+fn Stage.send(self, route: Str, body: Str) -> Reply {
+  @troupe.choreographer.client.post("/routines/{@routine}/{route}", body)
+}
+
+fn Stage.trial(self, body: Str) -> Reply {
+  @troupe.captain.client.post("/routines/{@routine}/trial", body)
+}
+
+// Returns two captains' revisions, which take P and Q through the middle of the floor on count 4.
+fn Stage.suggest_crossing(self) -> (Int, Int) {
+  @make([at(@p, 0, -200, 0), at(@q, 0, 0, -200)])
+  other = add_member(@troupe.choreographer, "Other", "captain")
+  (@suggest([at(@p, 8, 200, 0)]), propose(other, @routine, [at(@q, 8, 0, 200)]).int_at("id"))
+}
+
+// Each hazard's dancers, count and distance.
+fn spells_in(trial: Reply) -> List<(Int, Int, F64, F64)> {
+  json.parse(trial.body).at("hazards").items().map(it => {
+    ids = it.at("dancers").items().map(dancer => dancer.at("id").int())
+    (ids[0], ids[1], it.at("count").float(), it.at("distance").float())
+  })
+}
+
+fn all_clear(version: Int) -> Text {
+  `{"version":` + "{version}" + `,"hazards":[],"more_hazards":false,"conflicts":[]}`
+}
+
+// ## Trying
+
+// Q passes P twice, and T sprints in between.
+fn Stage.three_hazards(self) -> List<Text> {
+  [
+    at(@p, 0, 0, 0),
+    at(@q, 0, -200, 30),
+    at(@q, 4, -20, 30),
+    at(@q, 8, 140, 30),
+    at(@q, 16, -180, 30),
+    at(@t, 6, 0, 500),
+    at(@t, 8, 400, 500),
+  ]
+}
+
+const eased: Str = `{"tempo":90,"min_spacing":30}`
+
+test "a trial lists every hazard in order, under the plan's limits, and changes nothing" {
+  with_server(() => {
+    stage = Stage()
+    before = chart(stage.troupe, stage.routine)
+    tried = stage.trial(plan([], stage.three_hazards()))
+    expect tried.status() == 200 and tried.int_at("version") == 0
+    expect tried.json_at("conflicts") == "[]" and tried.json_at("more_hazards") == "false"
+    expect tried.int_at("hazards.size") == 3
+    expect tried.json_at("hazards.0")
+      == `{"error":"Comets Ann and Comets Bo would be closer than 50 cm at count 4.5.",`
+        + `"code":"too_close","dancers":[{"id":3,"name":"Comets Ann"},{"id":4,"name":"Comets Bo"}],`
+        + `"count":4.5,"distance":30}`
+    expect tried.json_at("hazards.1")
+      == `{"error":"Tam would go faster than 300 cm/s from count 6 to count 8.","code":"too_fast",`
+        + `"dancers":[{"id":5,"name":"Tam"}],"count":6,"until_count":8,"speed":400}`
+    expect tried.json_at("hazards.2") == tried.json_at("hazards.0").replace("4.5", "11.5")
+
+    expect stage.trial(plan([], stage.three_hazards(), eased)).body == all_clear(0)
+    hurried = stage.trial(plan([], stage.three_hazards(), `{"tempo":240,"top_speed":500}`))
+    expect hurried.int_at("hazards.1.speed") == 800 and hurried.contains("faster than 500 cm/s")
+    expect chart(stage.troupe, stage.routine) == before
+  })
+}
+
+test "a spell ends at an instant at exactly the spacing" {
+  with_server(() => {
+    stage = Stage()
+    Stage { p, q, .. } = stage
+    near: List<Text> = [at(p, 0, 0, 0), at(q, 4, 30, 0), at(q, 12, 30, 0)]
+    expect spells_in(stage.trial(plan([], near + [at(q, 8, 50, 0)])))
+      == [(p.id, q.id, 0.0, 30.0), (p.id, q.id, 12.0, 30.0)]
+    expect spells_in(stage.trial(plan([], near + [at(q, 8, 49, 0)]))) == [(p.id, q.id, 0.0, 30.0)]
+  })
+}
+
+test "only the first thousand hazards are listed" {
+  with_server(() => {
+    stage = Stage()
+    crowd = List.filled_by(46, i => add_member(stage.troupe.choreographer, "D{i}", "dancer"))
+    pile = crowd.map(dancer => at(dancer, 0, 0, 0))
+    fewer = stage.trial(plan([], pile[..45]))
+    expect fewer.int_at("hazards.size") == 990 and fewer.json_at("more_hazards") == "false"
+
+    more = stage.trial(plan([], pile))
+    expect more.int_at("hazards.size") == 1_000 and more.json_at("more_hazards") == "true"
+    expect spells_in(more)[999] == (crowd[37].id, crowd[38].id, 0.0, 0.0)
+  })
+}
+
+test "a trial's conflicts are by dancer, then count, and then revision" {
+  with_server(() => {
+    stage = Stage()
+    Stage { p, q, .. } = stage
+    first = stage.suggest([at(q, 0, 200, 0), at(p, 8, 0, 0)])
+    second = stage.suggest([at(p, 8, 0, 0), at(p, 4, 0, 0)])
+    stage.make([at(p, 4, 1, 0), at(p, 8, 1, 0), at(q, 0, 201, 0)])
+    listed = json.parse(stage.trial(plan([second, first])).body).at("conflicts").items().map(it => {
+      (it.at("dancer_id").int(), it.at("count").int(), it.at("revision_id").int())
+    })
+
+    expect listed == [(p.id, 4, second), (p.id, 8, first), (p.id, 8, second), (q.id, 0, first)]
+  })
+}
+
+// ## Refusals
+
+const plan_routes: List<Text> = ["trial"]
+
+test "changes that ask different things for one dancer and count overlap" {
+  route = each(plan_routes)
+  with_server(() => {
+    stage = Stage()
+    (Stage { p, q, .. }, (r, _)) = (stage, stage.suggest_crossing())
+    u = stage.suggest([at(p, 8, 200, 100)])
+    for body in [plan([r, u]), plan([r], [at(p, 8, 200, 100)]), plan([r, u], [at(p, 8, 0, 0)])] {
+      refused = stage.send(route, body)
+      expect refused.status() == 409 and refused.text_at("code") == "overlap"
+      expect refused.json_at("overlaps") == `[{"dancer_id":3,"count":8}]`
+    }
+
+    expect stage.send(route, plan([r, u], [removal(q, 0), at(q, 0, 0, 900)])).json_at("overlaps")
+      == `[{"dancer_id":3,"count":8},{"dancer_id":4,"count":0}]`
+  })
+}
+
+test "a plan that's invalid gets 400, even if it has a revision that isn't there" {
+  route = each(plan_routes)
+  with_server(() => {
+    (stage, rival) = (Stage(), add_team("Rockets"))
+    for body in [
+      plan([9, 8, 9]),
+      plan(List.filled_by(101, i => i)),
+      plan([9], [], `{"tempo":0}`),
+      plan([9], [], `{"tempo":null}`),
+      plan([9], [], `{"pace":90}`),
+      plan([9], [at(rival, 0, 0, 0)]),
+      plan([9], [at(stage.p, 10_001, 0, 0)]),
+      plan([9], [removal(stage.p, 0)]),
+      plan([9], [`{"dancer_id":3,"count":0}`]),
+      `{"revisions":null}`,
+      `{"changes":null}`,
+      `{"limits":null}`,
+    ] {
+      expect (body, stage.send(route, body).status()) == (body, 400)
+    }
+
+    expect stage.send(route, plan(List.filled_by(100, i => i - 1))).status() == 404
+  })
+}
+
+test "a plan only reaches its own team's routine, and that routine's pending revisions" {
+  route = each(plan_routes)
+  with_server(() => {
+    (stage, rival) = (Stage(), add_team("Rockets"))
+    (Troupe { choreographer, captain, ann, .. }, (r, s)) = (stage.troupe, stage.suggest_crossing())
+    for empty in ["\{}", plan([])] { expect stage.trial(empty).body == all_clear(1) }
+    expect ann.client.post("/routines/{stage.routine}/{route}", "\{}").status() == 403
+    expect rival.client.post("/routines/{stage.routine}/{route}", "\{}").status() == 404
+    expect stage.send(route, plan([r, r])).status() == 400
+
+    other = post_routine(choreographer, "Opener").int_at("id")
+    elsewhere = propose(captain, other, [at(ann, 0, 0, 0)]).int_at("id")
+    expect decide(captain, r, "withdraw").status() == 200
+    expect stage.send(route, plan([r, elsewhere])).status() == 404
+    refused = stage.send(route, plan([r, s], [at(stage.q, 8, 0, 0)]))
+    expect refused.status() == 409 and refused.text_at("code") == "not_pending"
+  })
+}
