@@ -196,6 +196,15 @@ Versions is tables.OfTenant {
   mentions = ["revision_id"]
 }
 
+pub type Adopted {}
+
+Adopted is tables.OfTenant {
+  Tenant = Team
+  name = "adopted_revision"
+  tenant_column = "team_id"
+  mentions = ["version", "revision_id"]
+}
+
 // ## What the admin may reach
 
 // Returns the new team's members, of whom there are none yet.
@@ -227,6 +236,10 @@ pub fn Lead.revisions(self) -> sql.Rows<Revisions> { Revisions.readable(@member.
 
 pub fn Lead.versions(self, routine: Id<Routines>) -> sql.Rows<Versions> {
   Versions.readable(@member.team).where("routine_id = {routine}")
+}
+
+pub fn Lead.adopted(self, routine: Id<Routines>) -> sql.Rows<Adopted> {
+  Adopted.readable(@member.team).where("routine_id = {routine}")
 }
 
 // ## What a captain may reach

@@ -154,5 +154,59 @@ pub Migrations is db.Schema {
       "revision",
       "new.baseline is not distinct from old.baseline",
     ).ignorable(),
+
+    // The revisions that a version approved as part of a plan. One that's approved alone is still
+    // its version's revision_id, so stored versions and older builds keep the rules below.
+    db.step(
+      "create_adopted_revision",
+      """
+        create table adopted_revision (
+          team_id bigint not null,
+          routine_id bigint not null,
+          version bigint not null,
+          revision_id bigint not null,
+          constraint revision_is_adopted_once primary key (team_id, revision_id),
+          foreign key (team_id, routine_id, version) references routine_version,
+          foreign key (team_id, revision_id) references revision (team_id, id));
+        create index adopted_by_version on adopted_revision (team_id, routine_id, version)
+        """,
+    ).ignorable(),
+    db_rules.always(
+      "revision_has_one_version_if_approved",
+      "revision",
+      """
+        (status = 'approved')::int = (
+          select count(*) from routine_version
+          where team_id = revision.team_id and revision_id = revision.id
+        ) + (
+          select count(*) from adopted_revision
+          where team_id = revision.team_id and revision_id = revision.id)
+        """,
+    ).ignorable(),
+    db_rules.drop("revision_is_applied_if_approved").ignorable(),
+    db_rules.on_update("adoption_is_never_edited", "adopted_revision", "false").ignorable(),
+    db_rules.on_insert(
+      "adoption_is_in_own_routine",
+      "adopted_revision",
+      """
+        exists (
+          select 1 from revision
+          where team_id = new.team_id and id = new.revision_id and routine_id = new.routine_id)
+        """,
+    ).ignorable(),
+    db_rules.always(
+      "version_has_all_that_it_adopted",
+      "routine_version",
+      """
+        not exists (
+          select jsonb_array_elements(revision.changes)
+          from adopted_revision adopted
+          join revision on revision.team_id = adopted.team_id and revision.id = adopted.revision_id
+          where adopted.team_id = routine_version.team_id
+            and adopted.routine_id = routine_version.routine_id
+            and adopted.version = routine_version.version
+          except select jsonb_array_elements(routine_version.changes))
+        """,
+    ).ignorable(),
   ]
 }

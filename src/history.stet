@@ -35,21 +35,38 @@ pub fn record(
     """)
 }
 
+// It has a revision_id just when it approved exactly one.
 data Version is Json, Row {
   version: Int,
   made_by: Id<Members>,
   made_at: Moment,
   revision_id: Id<Revisions>?,
+  revision_ids: List<Id<Revisions>>,
   limits: Limits,
-}
-
-fn list_versions(caller: Lead, edit tx: Tx, id: Id<Routines>, paging: Paging) -> Page<Version> {
-  routine = routines.find(caller.member, edit tx, id)
-  tx.page<Version>(caller.versions(routine.id), "version", paging.page())
 }
 
 data WholeVersion is Json, Row { version: Version, changes: StoredChanges }
 
+fn versions_of(caller: Lead, routine: Id<Routines>) -> sql.Rows<WholeVersion> {
+  """
+    select version, made_by, made_at, tempo, min_spacing, top_speed, changes, revision_ids,
+      case when cardinality(revision_ids) = 1 then revision_ids[1] end as revision_id
+    from {caller.versions(routine)}, lateral (
+      select array(
+        select routine_version.revision_id where routine_version.revision_id is not null
+        union all
+        select revision_id from {caller.adopted(routine)} where version = routine_version.version
+        order by 1) as revision_ids) approved
+    """
+}
+
+fn list_versions(caller: Lead, edit tx: Tx, id: Id<Routines>, paging: Paging) -> Page<Version> {
+  routine = routines.find(caller.member, edit tx, id)
+  tx.page<Version>(versions_of(caller, routine.id), "version", paging.page())
+}
+
 fn show_version(caller: Lead, edit tx: Tx, id: Id<Routines>, number: Int) -> WholeVersion {
-  error.found(tx.one<WholeVersion>("select * from {caller.versions(id)} where version = {number}"))
+  error.found(
+    tx.one<WholeVersion>("select * from {versions_of(caller, id)} where version = {number}")
+  )
 }

@@ -804,6 +804,8 @@ test "each change that's made is a version, and one that's refused isn't" {
     expect versions.int_at("items.size") == 4 and versions.int_at("items.3.version") == 3
     expect versions.json_at("items.0.limits") == limits()
     expect versions.int_at("items.2.revision_id") == rivals[0]
+    expect versions.json_at("items.2.revision_ids") == "[{rivals[0]}]"
+    expect versions.json_at("items.3.revision_ids") == "[]"
     expect versions.int_at("items.2.made_by") == choreographer.id
     expect versions.json_at("items.3.limits") == limits(tempo: 90)
     expect captain.client.get("{path}/2").json_at("changes") == "[{at(ann, 8, 0, 0)}]"
@@ -879,6 +881,76 @@ test "the database refuses to rewrite history, or to record anything but the who
       expect db.execute("update routine_version set changes = '[]' where version = 1") fails _
       expect db.execute("delete from routine_version where version = 1") fails _
     }
+  })
+}
+
+// Adopts a revision by hand, as `forge_approval` approves one.
+fn forge_adoption(revision: Int, routine: Int, omitted: Int, status: Str = "approved") {
+  with db.Pool = db.new_pool(), db.Db = test_db.of_scene() {
+    db.transaction(tx => {
+      tx.execute("""
+        insert into routine_version
+          (team_id, routine_id, version, made_by, tempo, min_spacing, top_speed, changes)
+        select team_id, {routine}, 98, proposed_by, 120, 50, 300, changes - {omitted}::int
+        from revision where id = {revision}
+        """)
+      tx.execute("insert into adopted_revision values (1, {routine}, 98, {revision})")
+      tx.execute("""
+        update revision set status = {status}, decided_by = proposed_by
+        where id = {revision} and status = 'pending'
+        """)
+    })
+  }
+}
+
+test "the database refuses to adopt part of a revision, or one that's applied already" {
+  with_server(() => {
+    troupe = add_troupe()
+    (id, other) = (add_duet(troupe), add_duet(troupe))
+    moves = [at(troupe.ann, 8, 0, 0), removal(troupe.bo, 0)]
+    applied = propose(troupe.captain, id, moves).int_at("id")
+    revision = propose(troupe.captain, id, moves).int_at("id")
+    expect decide(troupe.choreographer, applied, "approve").status() == 200
+    expect forge_adoption(applied, id, 2) fails _
+    expect forge_adoption(revision, other, 2) fails _
+    expect forge_adoption(revision, id, 1) fails _
+    expect forge_adoption(revision, id, 2, "declined") fails _
+    expect forge_adoption(revision, id, 2) succeeds
+
+    shown = troupe.captain.client.get("/routines/{id}/versions/98")
+    expect shown.json_at("version.revision_ids") == "[{revision}]"
+    with db.Pool = db.new_pool(), db.Db = test_db.of_scene() {
+      expect db.execute("update adopted_revision set version = 2") fails _
+      expect db.execute("delete from adopted_revision") fails _
+    }
+  })
+}
+
+const earlier_versions: Sql = """
+  insert into team (name) values ('Comets');
+  insert into member (team_id, name, role) values (1, 'Cho', 'choreographer');
+  insert into routine (team_id, name, tempo, min_spacing, top_speed, version)
+  values (1, 'Solo', 120, 50, 300, 1);
+  with approved as (
+    insert into revision (team_id, routine_id, note, proposed_by, changes, status, decided_by)
+    values (1, 1, '', 1, '[\{"dancer_id":1,"count":8,"spot":null}]', 'approved', 1)
+    returning changes)
+  insert into routine_version
+    (team_id, routine_id, version, made_by, revision_id, tempo, min_spacing, top_speed, changes)
+  values (1, 1, 0, 1, null, 120, 50, 300, '[]'),
+    (1, 1, 1, 1, 1, 120, 50, 300, (select changes from approved))
+  """
+
+test "versions from before plans list the revisions that they approved" {
+  with_old_rows(earlier_versions, () => {
+    choreographer = with_token("Cho", admin().post("/choreographers/1/token", "").text_at("token"))
+    versions = choreographer.get("/routines/1/versions")
+    expect versions.json_at("items.0.revision_ids") == "[]"
+    expect not versions.json_at("items.0").contains(`"revision_id"`)
+    expect versions.json_at("items.1.revision_ids") == "[1]"
+    expect versions.int_at("items.1.revision_id") == 1
+    expect choreographer.get("/routines/1/versions/1").json_at("version")
+      == versions.json_at("items.1")
   })
 }
 
