@@ -8,5 +8,5 @@ limits src/main.stet
   // One file says which rows a statement can reach. Plain SQL can reach any.
   only src/access may use server/tables
   only src/book may use src/access.Choreographer.positions
-  only src/history may use src/access.Choreographer.versions
+  only src/history may use src/access.Choreographer.versions, src/access.Choreographer.adopted
   nobody may use db.unchecked

@@ -263,3 +263,7 @@ pub fn Choreographer.revisions(self) -> sql.Writable<Revisions> { Revisions.writ
 pub fn Choreographer.versions(self, routine: Id<Routines>) -> sql.Writable<Versions> {
   Versions.writable(@member.team).restrict_to("routine_id = {routine}")
 }
+
+pub fn Choreographer.adopted(self, routine: Id<Routines>) -> sql.Writable<Adopted> {
+  Adopted.writable(@member.team).restrict_to("routine_id = {routine}")
+}

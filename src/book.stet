@@ -2,7 +2,6 @@
 import error
 import server/db { Tx }
 import server/http
-import server/row_ids { Id }
 import ./access { Choreographer, Lead, Revisions, Routines }
 import ./charts { Change, Chart, Limits, SafeChart, is_placed_after }
 import ./history
@@ -65,7 +64,7 @@ pub fn revise(
   current: Chart,
   limits: Limits,
   changes: [Change],
-  revision: Id<Revisions>? = none,
+  approved: history.Approved = :nothing,
 ) -> Routine {
   claim before save(_, _, target, stored, safe) {
     target == routine
@@ -79,15 +78,15 @@ pub fn revise(
   }
 
   // The history gets just what was saved.
-  claim before history.record(_, _, recorded, made, approved) {
-    last save returned saved and recorded == saved and made == changes and approved == revision
+  claim before history.record(_, _, recorded, made, listed) {
+    last save returned saved and recorded == saved and made == changes and listed == approved
   }
 
   claim if succeeds { save returned _ and history.record returned _ }
 
   safe = require_safe(caller.lead(), edit tx, Chart { ..current.revised(changes), limits })
   saved = save(caller, edit tx, routine, current, safe)
-  history.record(caller, edit tx, saved, changes, revision)
+  history.record(caller, edit tx, saved, changes, approved)
   saved
 }
 

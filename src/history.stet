@@ -18,14 +18,19 @@ pub fn add_routes(edit router: http.Router<Bearer>) {
   router.query("GET /routines/:id/versions/:number", show_version)
 }
 
-// `revision` is the one that was approved, unless the choreographer made the change themselves.
+// The revisions that a version approves. One that's approved alone has just the version's changes.
+pub type Approved = nothing | alone(Id<Revisions>) | in_plan(List<Id<Revisions>>)
+
+data Adoption is Row { routine_id: Id<Routines>, version: Int, revision_id: Id<Revisions> }
+
 pub fn record(
   caller: Choreographer,
   edit tx: Tx,
   saved: Routine,
   made: [Change],
-  revision: Id<Revisions>?,
+  approved: Approved,
 ) {
+  revision = if approved is :alone(id) { some(id) } else { none }
   Limits { tempo, min_spacing, top_speed } = saved.limits
   tx.execute("""
     insert into {caller.versions(saved.id)}
@@ -33,6 +38,12 @@ pub fn record(
     values ({saved.id}, {saved.version}, {caller.member.id}, {revision},
       {tempo}, {min_spacing}, {top_speed}, {changes.to_store(made)})
     """)
+
+  if approved is :in_plan(ids) {
+    rows =
+      ids.map(revision_id => Adoption { routine_id: saved.id, version: saved.version, revision_id })
+    _ = tx.insert_all(caller.adopted(saved.id), rows)
+  }
 }
 
 // It has a revision_id just when it approved exactly one.

@@ -43,7 +43,7 @@ claim before revisions.decide(_, _, _, id, status) inside db.change {
     last revisions.find_pending(_, _, asked) returned pending
       and asked == id
       and last book.revise(_, _, routine, _, limits, made, approved) returned _
-      and approved == some(id)
+      and approved == :alone(id)
       and limits == routine.limits
       and made == changes.from_store(pending.changes)
   }

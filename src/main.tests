@@ -1067,9 +1067,13 @@ fn set_up_team(name: Str) -> Customer {
   _ = choreographer.client.patch("/routines/{routines[0]}/limits", `{"tempo":100}`)
   _ = choreographer.client.put("/members/{bo.id}/role", `{"role":"dancer"}`)
 
-  tried = propose(captain, routines[0], [at(ann, 8, 0, 0)]).int_at("id")
-  clash = plan([tried], [at(bo, 8, 0, 0)])
+  further = [at(captain, 0, 0, 900)]
+  clash = plan(propose_rivals(troupe, routines[0]), further, limits())
   expect captain.client.post("/routines/{routines[0]}/trial", clash).int_at("hazards.size") == 1
+
+  moves = [at(ann, 40, -200, 300), at(bo, 40, 200, 300)]
+  safe = plan(moves.map(it => propose(captain, routines[1], [it]).int_at("id")), further, limits())
+  expect choreographer.client.post("/routines/{routines[1]}/adopt", safe).status() == 200
 
   noted =
     json.object().put("note", "{name} idea").raw("changes", "[{at(bo, 8, 200, 100)}]").finish()
@@ -1084,6 +1088,7 @@ fn set_up_team(name: Str) -> Customer {
       (others, "select * from routine"),
       (others, "select * from dancer_position"),
       (others, "select * from routine_version"),
+      (others, "select * from adopted_revision"),
       ([ann.client], "select * from revision"),
     ],
     refused: [(ann.client, "/* except /me /members /routines /routines/:id /routines/:id/my-path")],

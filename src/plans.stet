@@ -7,15 +7,14 @@ import server/db { Tx }
 import server/http
 import server/row_ids { Id }
 import server/verbs { Verbs }
-import ./access { Bearer, Lead, Revisions, Routines }
+import ./access { Bearer, Choreographer, Lead, Revisions, Routines }
 import ./book
 import ./changes { SentChange }
 import ./charts { Change, Chart, Limits }
-import ./conflicts { Conflict }
 import ./hazards
 import ./merging
-import ./refusals { Refusal }
-import ./revisions { Status, StoredRevision }
+import ./refusals { PlanConflict, Refusal }
+import ./revisions { Approval, Status, StoredRevision }
 import ./routines { Routine }
 import ./spacing { Spacing }
 import ./speed { Speed, Tempo }
@@ -24,7 +23,10 @@ const max_revisions = 100
 const max_hazards = 1_000
 
 pub fn add_routes(edit router: http.Router<Bearer>) {
-  router.with(book.checking, group => { group.query("POST /routines/:id/trial", try_plan) })
+  router.with(book.checking, group => {
+    group.query("POST /routines/:id/trial", try_plan)
+    group.change("POST /routines/:id/adopt", adopt)
+  })
 }
 
 // ## Reading a plan
@@ -94,8 +96,6 @@ fn Plan.outcome(self, current: Chart) -> Chart {
   Chart { ..current.revised(@changes), limits: @limits }
 }
 
-data PlanConflict is Json { revision_id: Id<Revisions>, conflict: format.Flat<Conflict> }
-
 fn Plan.conflicts_with(self, current: Chart) -> List<PlanConflict> {
   var found = List<PlanConflict>()
   for pending in @revisions {
@@ -132,4 +132,32 @@ fn try_plan(caller: Lead, edit tx: Tx, id: Id<Routines>, sent: SentPlan) -> Tria
     more_hazards: found.has_more,
     conflicts: plan.conflicts_with(current),
   }
+}
+
+// ## Adopting
+
+// As in an approval, hazards come before conflicts, and a refusal leaves every revision pending.
+fn adopt(
+  caller: Choreographer,
+  edit tx: Tx,
+  id: Id<Routines>,
+  approval: Approval,
+  sent: SentPlan,
+) -> Routine {
+  routine = routines.find(caller.member, edit tx, id)
+  current = book.load(caller.lead(), edit tx, routine)
+  plan = read_plan(caller.lead(), edit tx, routine, current, sent)
+  conflicting = plan.conflicts_with(current)
+  if not conflicting.is_empty() and not approval.may_overwrite(routine.version) {
+    _ = book.require_safe(caller.lead(), edit tx, plan.outcome(current))
+    fail refusals.of_plan_conflicts(conflicting, routine.version)
+  }
+
+  ids = plan.revisions.map(pending => pending.revision.id)
+  saved = book.revise(caller, edit tx, routine, current, plan.limits, plan.changes, :in_plan(ids))
+  for revision_id in ids {
+    _ = revisions.decide(caller.member, edit tx, caller.revisions(), revision_id, :approved)
+  }
+
+  saved
 }

@@ -2,7 +2,7 @@ import keys
 import server/scenarios { Reply }
 import ./main {
   Person, Troupe, add_member, add_team, add_troupe, at, chart, decide, fake_keys, place, plan,
-  post_routine, propose, removal, with_server,
+  post_routine, propose, removal, status_of, limits, own_path, with_server,
 }
 
 with scenarios
@@ -138,9 +138,143 @@ test "a trial's conflicts are by dancer, then count, and then revision" {
   })
 }
 
+// ## Adopting
+
+fn Stage.adopt(self, body: Str, query: Str = "") -> Reply { @send("adopt{query}", body) }
+
+fn Stage.read(self, part: Str) -> Reply { @troupe.captain.client.get("/routines/{@routine}{part}") }
+
+fn expect_refusal(reply: Reply, code: Str) {
+  expect reply.status() == 409 and reply.text_at("code") == code
+}
+
+test "a plan's changes and limits are adopted together, and only their outcome is checked" {
+  with_server(() => {
+    stage = Stage()
+    expect_refusal(stage.adopt(plan([], stage.three_hazards())), "too_fast")
+
+    adopted = stage.adopt(plan([], stage.three_hazards().reversed(), eased))
+    expect adopted.status() == 200 and adopted.body == stage.read("").body
+    expect adopted.int_at("version") == 1 and adopted.json_at("limits") == limits(90, 30, 300)
+    expect stage.read("/versions/1").json_at("version.revision_ids") == "[]"
+    expect stage.read("/versions/1").json_at("changes") == "[{stage.three_hazards().join(",")}]"
+    expect stage.adopt("\{}").int_at("version") == 2
+  })
+}
+
+test "revisions that are only safe together are adopted together" {
+  with_server(() => {
+    stage = Stage()
+    Stage { p, q, troupe, .. } = stage
+    stage.make([at(p, 0, 0, 0), at(q, 0, 100, 0)])
+    r = stage.suggest([at(p, 8, 40, 0), at(p, 16, -40, 0)])
+    s = stage.suggest([at(q, 8, 140, 0), at(q, 16, 60, 0)])
+    widened =
+      troupe.choreographer.client.patch("/routines/{stage.routine}/limits", `{"min_spacing":100}`)
+    expect widened.status() == 200
+
+    for (alone, count) in [(r, 8.0), (s, 16.0)] {
+      expect spells_in(stage.trial(plan([alone]))) == [(p.id, q.id, count, 60.0)]
+      expect_refusal(decide(troupe.choreographer, alone, "approve"), "too_close")
+    }
+
+    expect stage.trial(plan([r, s])).body == all_clear(2)
+    expect stage.adopt(plan([r, s])).int_at("version") == 3
+  })
+}
+
+test "two revisions that clash are mended and adopted as one version, once" {
+  with_server(() => {
+    stage = Stage()
+    (Stage { p, q, troupe, .. }, (r, s)) = (stage, stage.suggest_crossing())
+    clash = stage.trial(plan([s, r]))
+    expect spells_in(clash) == [(p.id, q.id, 4.0, 0.0)]
+    refused = stage.adopt(plan([s, r]))
+    expect refused.status() == 409 and refused.body == clash.json_at("hazards.0")
+    expect status_of(troupe, r) == "pending" and status_of(troupe, s) == "pending"
+
+    mended = plan([s, r], [at(q, 4, 0, -200)])
+    expect stage.trial(mended).body == all_clear(1)
+    expect stage.adopt(mended).int_at("version") == 2
+    made = stage.read("/versions/2")
+    expect made.json_at("version.revision_ids") == "[{r},{s}]"
+      and not made.contains(`"revision_id"`)
+    expect made.json_at("changes") == "[{at(p, 8, 200, 0)},{at(q, 4, 0, -200)},{at(q, 8, 0, 200)}]"
+    expect stage.read("/versions").json_at("items.2") == made.json_at("version")
+    for id in [r, s] {
+      shown = troupe.captain.client.get("/revisions/{id}")
+      expect shown.text_at("revision.status") == "approved"
+      expect shown.int_at("revision.decided_by") == troupe.choreographer.id
+    }
+
+    expect troupe.choreographer.client.get("/pending-moves").json_at("items") == "[]"
+    for route in plan_routes { expect_refusal(stage.send(route, mended), "not_pending") }
+    expect_refusal(decide(troupe.choreographer, r, "approve"), "not_pending")
+  })
+}
+
+test "a version that adopts one revision names it, whatever else the plan has" {
+  is_repeat = each(true, false)
+  with_server(() => {
+    stage = Stage()
+    (Stage { p, .. }, (r, _)) = (stage, stage.suggest_crossing())
+    expect stage.adopt(plan([r], [at(p, if is_repeat { 8 } else { 9 }, 200, 0)])).status() == 200
+    made = stage.read("/versions/2")
+    expect made.int_at("changes.size") == if is_repeat { 1 } else { 2 }
+    expect made.int_at("version.revision_id") == r
+      and made.json_at("version.revision_ids") == "[{r}]"
+  })
+}
+
+test "a plan's hazards come before its conflicts, which only the present version overwrites" {
+  with_server(() => {
+    stage = Stage()
+    (Stage { p, q, .. }, (r, s)) = (stage, stage.suggest_crossing())
+    stage.make([at(p, 8, -200, 100)])
+    tried = stage.trial(plan([r, s]))
+    expect tried.int_at("version") == 2 and spells_in(tried) == [(p.id, q.id, 4.0, 0.0)]
+    expect tried.json_at("conflicts")
+      == `[{"revision_id":1,"dancer_id":3,"count":8,"was":null,"now":{"x":-200,"y":100},`
+        + `"proposed":{"x":200,"y":0}}]`
+
+    for query in ["", "?overwrite=2"] {
+      expect_refusal(stage.adopt(plan([r, s]), query), "too_close")
+    }
+
+    for query in ["", "?overwrite=1", "?overwrite=3", "?overwrite=18446744073709551618"] {
+      refused = stage.adopt(plan([r]), query)
+      expect_refusal(refused, "stale")
+      expect refused.int_at("version") == 2 and refused.contains("adopt it with ?overwrite=2")
+      expect refused.json_at("conflicts") == tried.json_at("conflicts")
+    }
+
+    for bad in ["yes", "", "2.5"] {
+      expect stage.adopt(plan([r]), "?overwrite={bad}").status() == 400
+    }
+
+    expect stage.adopt(plan([r]), "?overwrite=2").int_at("version") == 3
+    expect own_path(p, stage.routine) == `[{"count":0,"x":-200,"y":0},{"count":8,"x":200,"y":0}]`
+  })
+}
+
+test "only a choreographer adopts, and not a plan with a withdrawn revision" {
+  with_server(() => {
+    stage = Stage()
+    (Troupe { choreographer, captain, .. }, (r, _)) = (stage.troupe, stage.suggest_crossing())
+    expect captain.client.post("/routines/{stage.routine}/adopt", plan([r])).status() == 403
+
+    s = stage.suggest([at(stage.q, 8, 0, -400)])
+    expect decide(captain, s, "withdraw").status() == 200
+    expect_refusal(stage.adopt(plan([r, s])), "not_pending")
+    expect status_of(stage.troupe, r) == "pending" and stage.read("").int_at("version") == 1
+    expect decide(choreographer, r, "approve").status() == 200
+    expect stage.read("/versions/2").json_at("version.revision_ids") == "[{r}]"
+  })
+}
+
 // ## Refusals
 
-const plan_routes: List<Text> = ["trial"]
+const plan_routes: List<Text> = ["trial", "adopt"]
 
 test "changes that ask different things for one dancer and count overlap" {
   route = each(plan_routes)

@@ -1,9 +1,11 @@
 // What a caller is told when their change is unsafe, contradicts itself or discards newer work.
 import error
+import format
 import json { Json }
 import server/db { Tx }
 import server/http
-import ./access { Member }
+import server/row_ids { Id }
+import ./access { Member, Revisions }
 import ./charts { Hazard, Limits }
 import ./conflicts { Conflict }
 import ./members { Named }
@@ -96,18 +98,30 @@ pub fn of_overlaps(take overlaps: List<Overlap>) -> error.Error {
   error.with_attachment(error.conflict("overlap"), attachment, json.encode(refusal).into_bytes())
 }
 
-data Stale is Json { error: Text, code: Text, version: Int, conflicts: List<Conflict> }
+data Stale<C> { error: Text, code: Text, version: Int, conflicts: List<C> }
+Stale<C: Json> is Json
 
 // `version` is the routine's present one.
 pub fn of_conflicts(take conflicts: List<Conflict>, version: Int) -> error.Error {
-  stale = Stale {
-    error: "Placements that this revision changes have changed since it was proposed. "
-      + "To replace them anyway, approve it with ?overwrite={version}.",
-    code: "stale",
-    version,
-    conflicts,
-  }
+  advice = "Placements that this revision changes have changed since it was proposed. "
+    + "To replace them anyway, approve it with ?overwrite={version}."
+  of_stale(advice, conflicts, version)
+}
 
+pub data PlanConflict is Json { revision_id: Id<Revisions>, conflict: format.Flat<Conflict> }
+
+pub fn of_plan_conflicts(take conflicts: List<PlanConflict>, version: Int) -> error.Error {
+  advice = "Placements that this plan's revisions change have changed since those were proposed. "
+    + "To replace them anyway, adopt it with ?overwrite={version}."
+  of_stale(advice, conflicts, version)
+}
+
+fn of_stale<C: Json + Owned>(
+  take advice: Text,
+  take conflicts: List<C>,
+  version: Int,
+) -> error.Error {
+  stale = Stale { error: advice, code: "stale", version, conflicts }
   error.with_attachment(error.conflict("stale"), attachment, json.encode(stale).into_bytes())
 }
 

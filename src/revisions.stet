@@ -133,7 +133,7 @@ pub fn find_pending(caller: Lead, edit tx: Tx, id: Id<Revisions>) -> StoredRevis
   found
 }
 
-fn decide(
+pub fn decide(
   by: Member,
   edit tx: Tx,
   rows: sql.Writable<Revisions>,
@@ -148,10 +148,10 @@ fn decide(
 
 // `overwrite` is the routine's version whose conflicting placements may be replaced. It can be any
 // whole number, however large.
-data Approval { overwrite: big.Integer? = none }
-Approval is http.Query { null_is_none = false }
+pub data Approval { overwrite: big.Integer? = none }
+pub Approval is http.Query { null_is_none = false }
 
-fn Approval.may_overwrite(self, version: Int) -> Bool {
+pub fn Approval.may_overwrite(self, version: Int) -> Bool {
   claim result == (@overwrite is some(asked) and asked.value() == version)
 
   @overwrite is some(asked) and asked.to_int() == some(version)
@@ -191,7 +191,7 @@ fn approve(caller: Choreographer, edit tx: Tx, id: Id<Revisions>, approval: Appr
     fail refusals.of_conflicts(conflicting, routine.version)
   }
 
-  _ = book.revise(caller, edit tx, routine, current, routine.limits, proposed, revision: id)
+  _ = book.revise(caller, edit tx, routine, current, routine.limits, proposed, :alone(id))
   decide(caller.member, edit tx, caller.revisions(), id, :approved)
 }
 

@@ -37,6 +37,6 @@ fn add_routine(caller: Choreographer, edit tx: Tx, new: NewRoutine) -> Created<R
     insert into {caller.routines()} (name, tempo, min_spacing, top_speed)
     values ({new.name}, {tempo}, {min_spacing}, {top_speed}) returning *
     """))
-  history.record(caller, edit tx, routine, [], none)
+  history.record(caller, edit tx, routine, [], :nothing)
   Created(routine)
 }
