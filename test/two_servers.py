@@ -1,6 +1,6 @@
 #!/usr/bin/env python3
-"""Runs two copies of the built server on one database. They race to approve revisions that would
-collide, and then take the largest routine and revisions that the limits allow."""
+"""Runs two copies of the built server on one database. They race to approve and adopt revisions,
+and then take the largest routines, revisions and plans that the limits allow."""
 import json
 import os
 import random
@@ -70,6 +70,28 @@ def race(choreographer, captain, dancers):
         outcomes = sorted(reply.get("code", "approved") for _, reply in replies)
         assert outcomes == ["approved"] + ["too_close"] * 7, replies
         assert len(call(200, captain, "GET", f"{routine}/chart")["paths"]) == 1
+
+
+def race_plans(choreographer, captain, dancers):
+    """Each plan shares a revision with the next, in a ring, so no two neighbors can both be adopted."""
+    for _ in range(10):
+        routine = add_routine(choreographer)
+        proposals = [{"changes": [at(dancer, 0, i * 50, 0)]} for i, dancer in enumerate(dancers[:8])]
+        ids = [call(201, captain, "POST", f"{routine}/revisions", p)["id"] for p in proposals]
+        plans = [{"revisions": sorted([ids[i - 1], ids[i]])} for i in range(8)]
+        with ThreadPoolExecutor(8) as pool:
+            replies = list(pool.map(
+                lambda i: send(choreographer, "POST", f"{routine}/adopt", plans[i], server=i % 2),
+                range(8),
+            ))
+        made = {reply["version"]: plan["revisions"]
+                for plan, (status, reply) in zip(plans, replies) if status == 200}
+        assert all(status == 200 or reply["code"] == "not_pending" for status, reply in replies)
+        versions = call(200, captain, "GET", f"{routine}/versions")["items"][1:]
+        assert {it["version"]: it["revision_ids"] for it in versions} == made and len(made) >= 3
+        approved = call(200, captain, "GET", f"{routine}/revisions?status=approved")["items"]
+        assert [it["id"] for it in approved] == sorted(sum(made.values(), []))
+        assert len(placements_of(captain, routine)) == len(approved)
 
 
 def wandering(dancers, seed):
@@ -168,6 +190,74 @@ def rewrite(choreographer, captain, dancers):
         before = after
 
 
+def try_in_time(captain, routine, plan):
+    began = time.monotonic()
+    trial = call(200, captain, "POST", f"{routine}/trial", plan)
+    assert time.monotonic() - began < 10
+    return trial
+
+
+def pile_ups(choreographer, captain, dancers):
+    """Full routines in which everyone collides. Each dancer has counts of their own, so there are
+    two million stretches to look at."""
+    rng, routine = random.Random(0), add_routine(choreographer)
+
+    def anywhere(reach):
+        return lambda i, step: (rng.randint(-reach, reach), rng.randint(-reach, reach))
+
+    for spacing, spot in [
+        (10_000, anywhere(3_000)),  # one long spell for each pair
+        (10_000, anywhere(10_000)),  # many spells, with the largest numbers
+        (50, lambda i, step: (0, 0)),  # every moment ties
+        (1, lambda i, step: ((-1) ** (i + step) * 10_000, 0)),  # brief spells, hard to round
+        (10_000, lambda i, step: ((-1) ** (i + step) * 3_000, i)),  # many close passes in a spell
+    ]:
+        changes = [at(dancer, step * 200 + i, *spot(i, step))
+                   for i, dancer in enumerate(dancers[:200]) for step in range(50)]
+        plan = {"changes": changes + changes, "limits": {"min_spacing": spacing}}
+        trial = try_in_time(captain, routine, plan)
+        counts = [hazard["count"] for hazard in trial["hazards"]]
+        assert len(counts) == 1_000 and counts == sorted(counts) and trial["more_hazards"]
+        assert call(409, choreographer, "POST", f"{routine}/adopt", plan)["code"] == "too_close"
+
+
+def largest_plan(choreographer, captain, dancers):
+    """A hundred revisions move every placement of a full routine one count later."""
+    routine, placed = add_routine(choreographer), wandering(dancers[:200], 0)["changes"]
+    call(200, choreographer, "POST", f"{routine}/placements", {"changes": placed})
+    removals = [{**change, "spot": None} for change in placed]
+    later = [{**change, "count": change["count"] + 1} for change in placed]
+    ids = [
+        call(201, captain, "POST", f"{routine}/revisions",
+             {"changes": later[i:i + 100] + removals[i:i + 100]})["id"]
+        for i in range(0, 10_000, 100)
+    ]
+    nudged = [{**it, "spot": {**it["spot"], "x": it["spot"]["x"] + 1}} for it in placed]
+    call(200, choreographer, "POST", f"{routine}/placements", {"changes": nudged})
+
+    # A plan's size comes before its overlaps, and those before the routine's size.
+    extra = at(dancers[200], 0, 9_900, 9_900)
+    for code, plan in [
+        ("plan_too_large", {"revisions": ids, "changes": [later[0]]}),
+        ("plan_too_large", {"changes": placed + nudged + [extra]}),
+        ("overlap", {"revisions": ids[:1], "changes": [extra, placed[0]]}),
+        ("routine_full", {"revisions": ids[:1], "changes": [extra]}),
+    ]:
+        for route in ["trial", "adopt"]:
+            assert call(409, choreographer, "POST", f"{routine}/{route}", plan)["code"] == code
+
+    plan = {"revisions": ids[::-1]}
+    trial = try_in_time(captain, routine, plan)
+    assert trial["hazards"] == [] and len(trial["conflicts"]) == 10_000
+    refused = call(409, choreographer, "POST", f"{routine}/adopt", plan)
+    assert refused["conflicts"] == trial["conflicts"]
+    call(200, choreographer, "POST", f"{routine}/adopt?overwrite=2", plan)
+    assert placements_of(captain, routine) == later
+    made = call(200, captain, "GET", f"{routine}/versions/3")
+    assert made["version"]["revision_ids"] == ids
+    assert made["changes"] == [change for pair in zip(removals, later) for change in pair]
+
+
 def main():
     team = call(201, ADMIN, "POST", "/teams", {"name": "Comets", "choreographer": "Cho"})
     token_path = f"/choreographers/{team['choreographer_id']}/token"
@@ -179,10 +269,13 @@ def main():
     captain = call(201, choreographer, "POST", f"/members/{add('Cap', 'captain')}/token")["token"]
     dancers = [add(f"Dancer {i}", "dancer") for i in range(201)]
     race(choreographer, captain, dancers)
+    race_plans(choreographer, captain, dancers)
     largest(choreographer, captain, dancers)
     rewrite(choreographer, captain, dancers)
     delay(choreographer, captain, dancers)
     stale(choreographer, captain, dancers)
+    largest_plan(choreographer, captain, dancers)
+    pile_ups(choreographer, captain, dancers)
 
 
 servers = [
