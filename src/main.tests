@@ -1073,7 +1073,8 @@ fn set_up_team(name: Str) -> Customer {
 
   moves = [at(ann, 40, -200, 300), at(bo, 40, 200, 300)]
   safe = plan(moves.map(it => propose(captain, routines[1], [it]).int_at("id")), further, limits())
-  expect choreographer.client.post("/routines/{routines[1]}/adopt", safe).status() == 200
+  expect choreographer.client.post("/routines/{routines[1]}/adopt?overwrite=1", safe).status()
+    == 200
 
   noted =
     json.object().put("note", "{name} idea").raw("changes", "[{at(bo, 8, 200, 100)}]").finish()

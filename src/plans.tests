@@ -1,5 +1,7 @@
 import keys
+import tasks
 import server/scenarios { Reply }
+import server/test_db
 import ./main {
   Person, Troupe, add_member, add_team, add_troupe, at, chart, decide, fake_keys, place, plan,
   post_routine, propose, removal, status_of, limits, own_path, with_server,
@@ -334,5 +336,94 @@ test "a plan only reaches its own team's routine, and that routine's pending rev
     expect stage.send(route, plan([r, elsewhere])).status() == 404
     refused = stage.send(route, plan([r, s], [at(stage.q, 8, 0, 0)]))
     expect refused.status() == 409 and refused.text_at("code") == "not_pending"
+  })
+}
+
+// ## Races and failures
+
+type Rival = adoption | approval | decline | withdrawal
+
+test "an adoption that races a decision on one of its revisions is made whole or not at all" {
+  rival = each(Rival.all)
+  with_server(() => {
+    stage = Stage()
+    (Stage { p, q, troupe, .. }, (r, s)) = (stage, stage.suggest_crossing())
+    second = add_member(troupe.choreographer, "Two", "choreographer")
+    replies = simulate(only: [], () => tasks.map_index(2, i => match rival {
+      _ if i == 0 => stage.adopt(plan([r, s], [at(q, 4, 0, -200)]))
+      :adoption => second.client.post("/routines/{stage.routine}/adopt", plan([r]))
+      :approval => decide(second, r, "approve")
+      :decline => decide(second, r, "decline")
+      :withdrawal => decide(troupe.captain, r, "withdraw")
+    }))
+
+    is_adopted = replies[0].status() == 200
+    expect replies[if is_adopted { 0 } else { 1 }].status() == 200
+    expect_refusal(replies[if is_adopted { 1 } else { 0 }], "not_pending")
+    expect status_of(troupe, s) == if is_adopted { "approved" } else { "pending" }
+    expect own_path(q, stage.routine).contains(`"count":4`) == is_adopted
+
+    is_applied = is_adopted or rival is :adoption | :approval
+    expect (status_of(troupe, r) == "approved") == is_applied
+    expect own_path(p, stage.routine).contains(`"count":8`) == is_applied
+    expect stage.read("").int_at("version") == if is_applied { 2 } else { 1 }
+  })
+}
+
+test "of two plans that would collide and arrive together, only one is adopted" {
+  with_server(() => {
+    stage = Stage()
+    (r, s) = stage.suggest_crossing()
+    replies = simulate(only: [], () => tasks.map_index(2, i => stage.adopt(plan([[r, s][i]]))))
+    expect replies.map(it => it.status()).sorted() == [200, 409]
+    expect replies.any(it => it.contains("too_close")) and stage.read("").int_at("version") == 2
+  })
+}
+
+test "an adoption that goes stale as it arrives never discards the newer placement" {
+  query = each("", "?overwrite=1")
+  with_server(() => {
+    stage = Stage()
+    (Stage { p, troupe, .. }, (r, _)) = (stage, stage.suggest_crossing())
+    replies = simulate(only: [], () => tasks.map_index(2, i => match i {
+      0 => stage.adopt(plan([r]), query)
+      else => place(troupe.choreographer, stage.routine, [at(p, 8, -200, 100)])
+    }))
+
+    if replies[0].status() != 200 { expect_refusal(replies[0], "stale") }
+    expect own_path(p, stage.routine).contains(`{"count":8,"x":-200,"y":100}`)
+  })
+}
+
+test "an adoption that's sent again with its idempotency key is done once" {
+  with_server(() => {
+    stage = Stage()
+    (r, _) = stage.suggest_crossing()
+    keyed = stage.troupe.choreographer.client.with_header("idempotency-key", "once")
+    replies = tasks.map_index(2, _ => keyed.post("/routines/{stage.routine}/adopt", plan([r])))
+    expect replies.map(it => it.int_at("version")) == [2, 2]
+    expect stage.read("").int_at("version") == 2
+  })
+}
+
+test "a plan is adopted whole or not at all, whatever fails" {
+  set_time_limit(5m)
+  with_server(() => {
+    stage = Stage()
+    (r, s) = stage.suggest_crossing()
+    reply = simulate(() => stage.adopt(plan([r, s], [at(stage.q, 4, 0, -200)], `{"tempo":90}`)))
+
+    // It may still be running, so read everything at one moment.
+    stored = test_db.rows("""
+      select concat_ws(' ', version, tempo,
+        (select string_agg(status, ' ') from revision),
+        (select count(*) from dancer_position),
+        (select count(*) from routine_version),
+        (select count(*) from adopted_revision))
+      from routine
+      """)
+    is_whole = stored == [["2 90 approved approved 5 3 2"]]
+    if reply.end is :status(200) { expect is_whole }
+    if not is_whole { expect stored == [["1 120 pending pending 2 2 0"]] }
   })
 }
