@@ -142,8 +142,14 @@ fn Floor.spells(self, first: Int, second: Int) -> List<Danger> {
       spell.all(other => it.over * other.under <= other.over * it.under)
     }) else continue
 
+    // It's rounded to a thousandth, or more finely if they'd be clear by then.
+    var per = 1000.0
+    while @distance(first, second, (closest.time * per).round() / per) >= F64(@min_spacing) {
+      per *= 10.0
+    }
+
     found.push(Danger {
-      count: (closest.time * 1000.0).round() / 1000.0,
+      count: (closest.time * per).round() / per,
       dancers: [first, second],
       size: @distance(first, second, closest.time),
     })

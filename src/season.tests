@@ -6,15 +6,15 @@ import random
 import server/scenarios { Reply }
 import server/test_db
 import ./main {
-  Person, Troupe, add_member, add_troupe, decide, fake_keys, limits, own_path, place, post_routine,
-  propose, with_server,
+  Person, Troupe, add_member, add_troupe, decide, fake_keys, limits, own_path, place, plan,
+  post_routine, propose, with_server,
 }
-import ./model { Edit, Floor, Placement }
+import ./model { Danger, Edit, Floor, Placement }
 
 with scenarios
 with Keys, keys.KeyChecks = fake_keys()
 
-data ModelVersion { edits: List<Edit>, floor: Floor }
+data ModelVersion { edits: List<Edit>, floor: Floor, revision_ids: List<Int> = [] }
 data ModelRoutine { id: Int, versions: List<ModelVersion> }
 
 data ModelRevision {
@@ -26,8 +26,9 @@ data ModelRevision {
   status: Text,
 }
 
-// How many routines and counts the requests are spread over.
-data Spread { routines: Int = 3, counts: Int = model.last_count + 1 }
+// How many routines and counts the requests are spread over, and how many plans there are for every
+// 24 other requests.
+data Spread { routines: Int = 3, counts: Int = model.last_count + 1, plans: Int = 0 }
 
 // A team, and what the server should hold for it. A revision's `routine` is an index.
 type Season {
@@ -153,14 +154,17 @@ fn Season.send_edits(edit self, routine: Int, is_proposal: Bool) -> Text {
   verdict
 }
 
-fn Season.send_limits(edit self, routine: Int) -> Text {
-  floor = Floor {
+fn Season.draw_limits(edit self, routine: Int) -> Floor {
+  Floor {
     ..@floor(routine),
     tempo: [60, 120, 180][@rng.below(3)],
     min_spacing: [25, 50, 100][@rng.below(3)],
     top_speed: [100, 300][@rng.below(2)],
   }
+}
 
+fn Season.send_limits(edit self, routine: Int) -> Text {
+  floor = @draw_limits(routine)
   reply =
     @troupe.choreographer.client.patch("/routines/{@routines[routine].id}/limits", limits_of(floor))
   @expect_change(reply, routine, ModelVersion { edits: [], floor })
@@ -198,7 +202,7 @@ fn Season.expect_approval(
 ) -> Text {
   (before, version) = (@floor(revision.routine), @version(revision.routine))
   (floor, conflicts) = (before.edited(revision.edits), revision.conflicts(before))
-  next = ModelVersion { edits: revision.edits, floor }
+  next = ModelVersion { edits: revision.edits, floor, revision_ids: [revision.id] }
   if floor.refusal() is not none or conflicts.is_empty() {
     return @expect_change(reply, revision.routine, next)
   }
@@ -250,17 +254,122 @@ fn Season.send_decision(edit self, verb: Str, status: Str) -> Text {
   "ok"
 }
 
+// ## Plans
+
+// The revisions are in order of id, and `base` is the routine with the plan's limits.
+data ModelPlan { routine: Int, revisions: List<ModelRevision>, further: List<Edit>, base: Floor }
+
+// Its revisions are usually the routine's pending ones.
+fn Season.draw_plan(edit self, routine: Int) -> ModelPlan {
+  is_any = @rng.below(10) == 0
+  var choices =
+    @revisions.filter(it => is_any or (it.routine == routine and it.status == "pending"))
+  @rng.shuffle(edit choices)
+  ModelPlan {
+    routine,
+    revisions: choices.first_items(@rng.below(4)).sorted_by(it => it.id),
+    further: if @rng.below(3) == 0 { @draw_edits(routine) } else { [] },
+    base: if @rng.below(3) == 0 { @draw_limits(routine) } else { @floor(routine) },
+  }
+}
+
+// All of its changes, once each.
+fn ModelPlan.edits(self) -> List<Edit> {
+  Set.of(@revisions.flat_map(it => it.edits) + @further)
+    .keys()
+    .sorted_by(it => (it.dancer, it.count))
+}
+
+// Returns the status and the code that both routes refuse it with.
+fn ModelPlan.refusal(self) -> (Int, Text)? {
+  if @further.any(it => not @base.makes_sense([it])) { return (400, "senseless") }
+  if @revisions.any(it => it.routine != @routine) { return (404, "elsewhere") }
+  if @revisions.any(it => it.status != "pending") { return (409, "not_pending") }
+  edits = @edits()
+  if Set.of(edits.map(it => (it.dancer, it.count))).size < edits.size { return (409, "overlap") }
+  none
+}
+
+fn ModelPlan.conflicts(self) -> Text {
+  var found = List<Text>()
+  for change in @edits() {
+    for revision in @revisions.filter(it => it.edits.has(change)) {
+      for conflict in ModelRevision { ..copy revision, edits: [change] }.conflicts(@base) {
+        found.push(`{"revision_id":` + "{revision.id},{conflict[1..]}")
+      }
+    }
+  }
+
+  "[{found.join(",")}]"
+}
+
+fn expect_hazards(trial: Reply, expected: [Danger]) {
+  listed = json.parse(trial.body)
+  expect trial.int_at("hazards.size") == expected.size and trial.json_at("more_hazards") == "false"
+  for i, danger in expected {
+    (it, is_sprint) = (listed.at("hazards").item(i), danger.dancers.size == 1)
+    expect it.at("code").text() == if is_sprint { "too_fast" } else { "too_close" }
+    expect ids_in(it.at("dancers")) == danger.dancers and it.at("count").float() == danger.count
+    expect it.at("until_count").opt_int() == danger.until_count
+    expect (it.at(if is_sprint { "speed" } else { "distance" }).float() - danger.size).abs() < 0.001
+  }
+}
+
+// Tries a plan, and then adopts it. The adoption may ask to overwrite, as an approval does.
+fn Season.send_plan(edit self, routine: Int) -> Text {
+  (drawn, path, version) =
+    (@draw_plan(routine), "/routines/{@routines[routine].id}", @version(routine))
+  ids = drawn.revisions.map(it => it.id)
+  body = plan(ids.reversed(), as_json(drawn.further), limits_of(drawn.base))
+  tried = @troupe.captain.client.post("{path}/trial", body)
+  @expect_stored()
+
+  overwrite = version + @rng.below(3) - 1
+  query = if overwrite > version { "" } else { "?overwrite={overwrite}" }
+  adopted = @troupe.choreographer.client.post("{path}/adopt{query}", body)
+  if drawn.refusal() is some((status, code)) {
+    for reply in [tried, adopted] {
+      expect reply.status() == status and (status != 409 or reply.text_at("code") == code)
+    }
+
+    return code
+  }
+
+  (floor, conflicts) = (drawn.base.edited(drawn.edits()), drawn.conflicts())
+  expect_hazards(tried, floor.dangers())
+  expect tried.int_at("version") == version and tried.json_at("conflicts") == conflicts
+  expect (adopted.status() == 200)
+    == (tried.json_at("hazards") == "[]" and (conflicts == "[]" or overwrite == version))
+
+  if floor.refusal() is none and conflicts != "[]" and overwrite != version {
+    expect adopted.text_at("code") == "stale" and adopted.json_at("conflicts") == conflicts
+    return "stale"
+  }
+
+  next = ModelVersion { edits: drawn.edits(), floor, revision_ids: ids }
+  verdict = @expect_change(adopted, routine, next)
+  if verdict != "ok" { return verdict }
+  for edit it in @revisions {
+    if ids.has(it.id) { it.status = "approved" }
+  }
+
+  if conflicts != "[]" { "overwrote" } else { "of {ids.size}" }
+}
+
+// ## Seasons
+
 // Sends one request, and returns what kind it was and how it ended. Most are proposals, so that
 // some have gone stale by the time they're approved.
 fn Season.step(edit self) -> Text {
   routine = @rng.below(@spread.routines)
-  match @rng.below(24) {
+  match @rng.below(24 + @spread.plans) {
     0..=5 => "place {@send_edits(routine, is_proposal: false)}"
     6..=15 => "propose {@send_edits(routine, is_proposal: true)}"
     16..=18 => "limits {@send_limits(routine)}"
     19..=21 => "approve {@send_decision("approve", "approved")}"
     22 => "decline {@send_decision("decline", "declined")}"
-    else => "withdraw {@send_decision("withdraw", "withdrawn")}"
+    23 => "withdraw {@send_decision("withdraw", "withdrawn")}"
+    else => "plan {@send_plan(routine)}"
   }
 }
 
@@ -340,6 +449,9 @@ fn Season.expect_reads(self, routine: Int) {
     shown = lead.get("/routines/{id}/versions/{number}")
     expect shown.json_at("changes") == "[{as_json(version.edits).join(",")}]"
     expect shown.json_at("version.limits") == limits_of(version.floor)
+    expect shown.json_at("version.revision_ids") == json.encode(version.revision_ids)
+    expect json.parse(shown.body).at("version").at("revision_id").opt_int()
+      == if version.revision_ids is [id_alone] { some(id_alone) } else { none }
   }
 }
 
@@ -385,5 +497,23 @@ test "a long season agrees with the model, and has every kind of outcome" {
       "withdraw ok",
       "withdraw forbidden",
     ]))
+  })
+}
+
+test "plans are tried and adopted as the model says" (seed: u64) {
+  set_time_limit(5m)
+  with_server(() => _ = play_season(seed, 40, Spread { routines: 1, counts: 3, plans: 10 }))
+}
+
+test "a long season of plans agrees with the model, and has every kind of outcome" {
+  set_time_limit(5m)
+  with_server(() => {
+    outcomes = play_season(1, 400, Spread { routines: 2, plans: 8 })
+    for verdict in [
+      "senseless", "elsewhere", "not_pending", "overlap", "too_fast", "too_close", "stale",
+      "overwrote", "of 0", "of 1", "of 2",
+    ] {
+      expect (verdict, outcomes.has("plan {verdict}")) == (verdict, true)
+    }
   })
 }
