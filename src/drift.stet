@@ -74,7 +74,19 @@ pub fn Drift.find_inside(self, start: Boundary, end: Boundary) -> Instant? {
   none
 }
 
-pub fn Drift.is_still(self) -> Bool { @dx == 0 and @dy == 0 }
+// The same, but for a point that's still, the time that's returned is the start.
+pub fn Drift.find_first_inside(self, start: Count, end: Count) -> Instant? {
+  claim if start <= end and result is some(at) {
+    at.time().is_between(start, end) and @is_inside(at.time())
+  }
+
+  claim if result is none {
+    every t: Time { not (t.is_between(start, end) and @is_inside(t)) }
+  }
+
+  nearest = try @find_inside(start, end)
+  if @dx == 0 and @dy == 0 { Instant { ticks: start, per: 1 } } else { nearest }
+}
 
 // On a whole count, this needs no big integers.
 pub fn Drift.is_inside_on(self, count: Count) -> Bool {

@@ -30,6 +30,8 @@ fn Move.squared_length(self) -> Int {
 
 // A move at exactly the top speed is allowed.
 fn Move.is_sprint(self, tempo: Tempo, top_speed: Speed) -> Bool {
+  claim result == is_too_fast(@from, @to, tempo, top_speed)
+
   reach = i128(top_speed) * 60 * (@to.count - @from.count)
   @squared_length() * tempo * tempo > reach * reach
 }
@@ -51,8 +53,20 @@ pub fn find_sprint(path: Path, tempo: Tempo, top_speed: Speed) -> Move? {
 
 // Returns every move that's over the top speed.
 pub fn all_sprints(path: Path, tempo: Tempo, top_speed: Speed) -> List<Move> {
+  claim result.is_empty() == keeps_pace(path, tempo, top_speed)
+  claim every move: Move {
+    result.has(move)
+      == (is_move_of(move, path) and is_too_fast(move.from, move.to, tempo, top_speed))
+  }
+
   var sprints = List<Move>()
   for i in 1..path.marks.size {
+    invariant every j in 1..min(i, path.marks.size) {
+      if is_too_fast(path.marks[j - 1], path.marks[j], tempo, top_speed) {
+        sprints.has(Move { from: path.marks[j - 1], to: path.marks[j] })
+      }
+    }
+
     move = Move { from: path.marks[i - 1], to: path.marks[i] }
     if move.is_sprint(tempo, top_speed) { sprints.push(move) }
   }
