@@ -15,6 +15,7 @@ import ./database
 import ./formations
 import ./history
 import ./members
+import ./merging
 import ./pending
 import ./plans
 import ./refusals
@@ -37,15 +38,25 @@ claim before book.revise(_, _, routine, current, _, _, _) inside db.change {
     and identical(chart, current)
 }
 
-// A revision is only marked approved once its own changes have all been made.
+// A revision is only marked approved once its own changes have all been made. If it's approved
+// alone, nothing else has changed with them. In a plan, no other change has undone one.
 claim before revisions.decide(_, _, _, id, status) inside db.change {
   if status is :approved {
-    last revisions.find_pending(_, _, asked) returned pending
-      and asked == id
-      and last book.revise(_, _, routine, _, limits, made, approved) returned _
-      and approved == :alone(id)
-      and limits == routine.limits
-      and made == changes.from_store(pending.changes)
+    last book.revise(_, _, routine, _, limits, made, approved) returned _ and match approved {
+      :nothing => false
+      :alone(only) => only == id
+        and last revisions.find_pending(_, _, asked) returned pending
+        and asked == id
+        and limits == routine.limits
+        and made == changes.from_store(pending.changes)
+      :in_plan(ids) => ids.has(id)
+        and merging.is_in_order(made)
+        and last plans.read_plan returned plan
+        and any pending in plan.revisions {
+          pending.revision.id == id
+            and every change in changes.from_store(pending.changes) { made.has(change) }
+        }
+    }
   }
 }
 

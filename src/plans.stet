@@ -52,7 +52,7 @@ data SentPlan is Json {
 }
 
 // The revisions are in order of id. The changes are theirs and the further ones, merged.
-data Plan { revisions: List<StoredRevision>, changes: List<Change>, limits: Limits }
+pub data Plan { revisions: List<StoredRevision>, changes: List<Change>, limits: Limits }
 
 data Outline is Row { status: Status, size: Int }
 
@@ -73,6 +73,26 @@ fn require_readable(caller: Lead, edit tx: Tx, routine: Routine, sent: SentPlan)
 }
 
 fn read_plan(caller: Lead, edit tx: Tx, routine: Routine, current: Chart, sent: SentPlan) -> Plan {
+  // It has each of its revisions' changes and each further one, once, and no others.
+  claim if succeeds { merging.is_in_order(result.changes) }
+  claim if succeeds {
+    every pending in result.revisions {
+      every change in changes.from_store(pending.changes) { result.changes.has(change) }
+    }
+  }
+
+  claim if succeeds {
+    last changes.read_for(_, _, further, _, _) returned accepted
+      and further == sent.changes
+      and (every change in accepted { result.changes.has(change) })
+      and every change in result.changes {
+        accepted.has(change)
+          or any pending in result.revisions { changes.from_store(pending.changes).has(change) }
+      }
+  }
+
+  claim if succeeds { result.revisions.size == sent.revisions.size }
+
   var asked = changes.read_for(caller.member, edit tx, sent.changes, current, allows_repeats: true)
   require_readable(caller, edit tx, routine, sent)
 
@@ -97,6 +117,9 @@ fn Plan.outcome(self, current: Chart) -> Chart {
 }
 
 fn Plan.conflicts_with(self, current: Chart) -> List<PlanConflict> {
+  claim result.is_empty()
+    == every pending in @revisions { pending.conflicts_with(current).is_empty() }
+
   var found = List<PlanConflict>()
   for pending in @revisions {
     for conflict in pending.conflicts_with(current) {
@@ -119,6 +142,14 @@ data Trial is Json {
 }
 
 fn try_plan(caller: Lead, edit tx: Tx, id: Id<Routines>, sent: SentPlan) -> Trial {
+  // It lists no hazard just when the chart that an adoption would save is safe.
+  claim if succeeds {
+    last book.load returned current
+      and last read_plan returned plan
+      and result.hazards.is_empty()
+        == Chart { ..current.revised(plan.changes), limits: plan.limits }.is_safe()
+  }
+
   routine = routines.find(caller.member, edit tx, id)
   current = book.load(caller, edit tx, routine)
   plan = read_plan(caller, edit tx, routine, current, sent)
@@ -144,6 +175,24 @@ fn adopt(
   approval: Approval,
   sent: SentPlan,
 ) -> Routine {
+  // What's made is the plan that was sent, read against the chart that it changes.
+  claim before book.revise(_, _, target, chart, limits, made, approved) {
+    last read_plan(_, _, read_for, read_on, asked) returned plan
+      and read_for == target
+      and identical(read_on, chart)
+      and asked == sent
+      and limits == plan.limits
+      and made == plan.changes
+      and approved == :in_plan(plan.revisions.map(pending => pending.revision.id))
+  }
+
+  // Nothing that conflicts is replaced, unless that was asked for on the routine's present version.
+  claim before book.revise(_, _, target, chart, _, _, _) {
+    last read_plan returned plan
+      and (approval.may_overwrite(target.version)
+        or every pending in plan.revisions { pending.conflicts_with(chart).is_empty() })
+  }
+
   routine = routines.find(caller.member, edit tx, id)
   current = book.load(caller.lead(), edit tx, routine)
   plan = read_plan(caller.lead(), edit tx, routine, current, sent)

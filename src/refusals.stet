@@ -36,6 +36,8 @@ pub fn describe_all(
   hazards: [Hazard],
   limits: Limits,
 ) -> List<Refusal> {
+  claim if succeeds { result.size == hazards.size }
+
   var ids = List<Int>()
   for hazard in hazards {
     match hazard {
