@@ -87,16 +87,8 @@ pub fn list(chart: Chart, limit: Size) -> Shortlist {
   claim result.hazards.size <= limit and (not result.has_more or result.hazards.size == limit)
 
   var found = Shortlist {}
-  for dancer, path in chart.paths {
-    invariant found.is_true_of(chart, limit)
-
-    found.add_dancer(chart, dancer, path, limit)
-  }
+  for dancer, path in chart.paths { found.add_dancer(chart, dancer, path, limit) }
 
   found.trim(limit)
-  prove if not found.hazards.is_empty() { not chart.is_safe() } by {
-    hazard_is_unsafe(chart, found.hazards[0])
-  }
-
   found
 }

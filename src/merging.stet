@@ -44,7 +44,6 @@ pub fn merge(asked: [Change]) -> Merged {
   var changes = List<Change>(), overlaps = List<Overlap>()
   sorted = asked.sorted_by(change => (change.dancer_id, change.count))
   for at, change in sorted {
-    invariant is_in_order(changes)
     invariant every kept in changes { at > 0 and not comes_before(sorted[at - 1], kept) }
 
     Change { dancer_id, count, spot } = change

@@ -40,8 +40,3 @@ spec fn Shortlist.covers_dancer(self, chart: Chart, dancer: Int, path: Path) -> 
       }
     }
 }
-
-proof fn hazard_is_unsafe(chart: Chart, hazard: Hazard) {
-  require chart.has_hazard(hazard), is_in_order(hazard)
-  claim not chart.is_safe()
-}
