@@ -49,6 +49,31 @@ The first proposal gets a 409:
 
 A `too_fast` rejection has the dancer, the move's `count` and `until_count`, and its `speed`.
 
+## Two revisions that clash
+To go on from there, these are each safe alone, but together they take Ann and Bo through the middle at once:
+
+```sh
+post $CHO /routines '{"name": "Cross", "limits": {"tempo": 120, "min_spacing": 50, "top_speed": 300}}'
+post $CHO /routines/2/placements '{"changes": [
+  {"dancer_id": 2, "count": 0, "spot": {"x": -200, "y": 0}},
+  {"dancer_id": 3, "count": 0, "spot": {"x": 0, "y": -200}}]}'
+post $ANN /routines/2/revisions '{"changes": [{"dancer_id": 2, "count": 8, "spot": {"x": 200, "y": 0}}]}'
+post $ANN /routines/2/revisions '{"changes": [{"dancer_id": 3, "count": 8, "spot": {"x": 0, "y": 200}}]}'
+post $ANN /routines/2/trial '{"revisions": [2, 3]}'
+
+# Mend it by having Bo wait until count 4. That trial has no hazards, so adopt the plan.
+PLAN='{"revisions": [2, 3], "changes": [{"dancer_id": 3, "count": 4, "spot": {"x": 0, "y": -200}}]}'
+post $ANN /routines/2/trial "$PLAN"
+post $CHO /routines/2/adopt "$PLAN"
+get $CHO /routines/2/versions/2
+```
+
+Version 2 has all three changes, and `"revision_ids":[2,3]`. The first trial gets a 200:
+
+```json
+{"version":1,"hazards":[{"error":"Ann and Bo would be closer than 50 cm at count 4.","code":"too_close","dancers":[{"id":2,"name":"Ann"},{"id":3,"name":"Bo"}],"count":4,"distance":0}],"more_hazards":false,"conflicts":[]}
+```
+
 ## The API
 | Route | Who | What it does |
 |-|-|-|
@@ -67,6 +92,8 @@ A `too_fast` rejection has the dancer, the move's `count` and `until_count`, and
 | `GET /routines/:id/revisions?status=`, `GET /revisions/:id` | captain, choreographer | Revisions, or one with its changes |
 | `POST /revisions/:id/approve`, `/decline` | choreographer | Decides a pending revision |
 | `POST /revisions/:id/withdraw` | the captain who proposed it | Takes it back |
+| `POST /routines/:id/trial` | captain, choreographer | Lists a plan's hazards and conflicts, and changes nothing |
+| `POST /routines/:id/adopt` | choreographer | Makes a plan as one version, and approves its revisions |
 | `GET /pending-moves` | choreographer | Each pending revision in any routine, who proposed it, and whom it would move |
 | `GET /routines/:id/versions`, `…/versions/:number` | captain, choreographer | The history, or one version with its changes |
 
@@ -85,7 +112,8 @@ won't end when its issuer leaves. After an upgrade, replace any that a leaver ma
 - Revoking and setting a role answer `{"signed_out": [{"id", "name"}]}`: everyone whose token that ended,
   in order of id. They keep their roles, placements and revisions, and can be issued new tokens.
 - Revoking or demoting that would end the caller's own token gets 409 `own_access`, and changes nothing.
-- Replacing a token ends only that one.
+- Replacing a token ends only that one. A choreographer may replace another's. The admin is then the way
+  back in, by `POST /choreographers/:id/token`.
 
 To hand a team over, the admin first issues the successor's token, by `POST /choreographers/:id/token`.
 With that, the successor revokes or demotes the leaver, and issues new tokens to those who were signed out.
@@ -103,12 +131,41 @@ That lists every conflict, by dancer id and then count. `POST /revisions/:id/app
 despite them, if 2 is still the routine's `version`. With any other version it's a plain approval, and
 anything but a whole number gets 400. A revision proposed before the server checked this has no conflicts.
 
+### Plans
+A *plan* is `{"revisions": [ids], "changes": [...], "limits": {...}}`: pending revisions, further changes,
+and any of the three limits. Each part may be empty or left out. All are made together on the routine as it
+stands, and only the outcome is checked. Changes that ask for the same thing count as one. Trying and
+adopting both refuse, in this order:
+
+| Refusal | For |
+|-|-|
+| 400 | An invalid change or limit, a repeated id, or over 100 revisions |
+| 404 | A revision that isn't this routine's |
+| 409 `not_pending` | A revision that's been decided |
+| 409 `plan_too_large` | Over 20,000 changes, counting the revisions' and any repeats |
+| 409 `overlap` | Two changes that ask different things for one dancer and count. `overlaps` lists each such `{"dancer_id", "count"}`, in that order |
+| 409 `routine_full` | An outcome with too many dancers or placements |
+
+Otherwise a trial gets 200, safe or not, with the routine's present `version` and:
+- `hazards`: each move that's too fast, and each unbroken spell in which a pair is too close, in a
+  rejection's form. A spell ends as soon as they're the spacing apart, even for an instant. Its entry gives
+  its closest moment, or the earliest if tied. They're by `count`, then `too_fast` first, then by dancer ids.
+- `more_hazards`: whether there are others, since only the first 1,000 are listed.
+- `conflicts`: as for `stale`, each with its `revision_id`, which breaks ties. Hazards are found as if they
+  were overwritten.
+
+Adopting checks afresh, and answers as placing does. An unsafe plan gets a rejection that names one hazard.
+Then conflicts get `stale`, listed as in a trial, and `?overwrite=` works as for approval. The version has
+all of the plan's `changes`, once each, by dancer id and then count. Every version lists those that it
+approved in `revision_ids`, in order of id, and has a `revision_id` just when that's exactly one.
+
 ### Limits
 All numbers that you send are whole. Counts run from 0 to 10,000, and `x` and `y` are centimeters from
 the middle of the floor, from -10,000 to 10,000. `tempo` is counts a minute, from 1 to 1,000.
 `min_spacing` is in centimeters and `top_speed` in centimeters a second, each from 1 to 10,000. A routine
 holds up to 200 dancers and 10,000 placements. A request may have 20,000 changes, in up to 4 MB, which is
-enough to replace all of those. That takes about a second.
+enough to replace all of those. That takes about a second, and so does a trial of a full routine in which
+everyone collides.
 
 A new name for a team, a member or a routine gets 400 if it's only spaces, tabs or line breaks. Other names
 are kept as sent, and blank ones that are already stored still read.
@@ -125,6 +182,12 @@ The numbers in brackets are those of the rules in NOTES.md.
   count, and no move is faster than the top speed. One that passes is only refused for its size. [1, 2]
 - When the check finds a hazard, the dancers that it names really are too fast on that move, or too
   close at the count that it names, even after rounding. That count is from 0 to 10,000. [3]
+- Each hazard that's listed for a chart is real in the same way, and the list is empty just when the chart
+  would pass the check for hazards. Unless the list is full and says that there are more, it has every move
+  that's too fast, and every pair that's ever too close. That a pair has just one entry for each spell is
+  only tested. [13, 14]
+- Merging changes adds none, and puts them in order with one for each dancer and count, so none undoes
+  another. One is only lost where an overlap is reported, and each overlap is real. [15]
 - Applying a list of changes to a chart makes all of them, and alters nothing else. [5]
 - The conflicts that are found are just the changes that conflict, given what the placements were. If
   there are none, whatever was placed or removed since the proposal stays so once it's applied. [12]
@@ -142,6 +205,11 @@ The numbers in brackets are those of the rules in NOTES.md.
 - If a revision has a record of what its placements were, approval only makes its changes after finding no
   conflict with the chart that it's changing, or when `overwrite` is that routine's version. That each new
   proposal stores the record is only tested. [12]
+- An adoption makes each change of the revisions that it read, each further one that was sent, and no other,
+  before it marks any revision approved. It only does so if none of those revisions conflicts with the chart
+  that it's changing, or when `overwrite` is that routine's version. That it reads the revisions that were
+  named, and takes the limits that were sent, is only tested. [12, 15]
+- A trial lists no hazard just when its plan, made on the chart that it read, is safe. [13, 14]
 - Placing or proposing hands on every change that was sent. Those that are kept for a proposal are the
   ones that passed the check.
 
@@ -152,7 +220,7 @@ together. They assume that the library for big integers has stack enough to mult
 choreographer and a chart that has passed the check. The route that adds a routine may also write to the
 table of routines. A statement only gets its caller's team's rows, unless it's the admin's or looks up a
 token, and gets placements and versions for one routine at a time. The conditions that pick those rows,
-in src/access.stet, are only tested. [6, 7, 8]
+in src/access.stet, are only tested. A trial can't write at all. [6, 7, 8, 13]
 
 **Checked on every change, as it runs:** the routine is read back after it's saved. Unless its limits and
 placements are just those of the chart that passed the check, the request fails with 500 and saves
@@ -160,9 +228,9 @@ nothing. That takes about 20 ms for the largest routine. It doesn't look at othe
 program's writes to the database aren't checked for hazards. [1, 2, 5]
 
 **Checked by the database at each commit:** a revision is marked approved if and only if the history has
-a version for it. It has at most one, which has its routine and all of its changes. Its changes, and the
-record of what they replace, are never edited, and its decision is final. No version is ever edited or
-deleted. [5, 12]
+a version for it. It has at most one, whether it's approved alone or in a plan, and that has its routine
+and all of its changes. Its changes, and the record of what they replace, are never edited, and its decision is
+final. No version is ever edited or deleted. [5, 12, 15]
 
 **Only tested:**
 - That statements read and write the right rows, so that a team's routines stay apart, and that replies
@@ -175,8 +243,13 @@ deleted. [5, 12]
   limits and decisions race in simulation, and two real servers race to approve. [4]
 - That only a revision with conflicts gets `stale`, and after approval's other refusals; that reply's
   contents and order; and that an approval which races newer work doesn't discard it. [12]
-- That an approval is applied whole or not at all, through simulated crashes, outages and lost replies, and
-  that a write isn't done twice for one `Idempotency-Key`. [5]
+- Where a spell begins and ends, its closest moment, the order of a trial's hazards and conflicts, and which
+  1,000 hazards come first. The order of a plan's refusals, and that an adoption succeeds just when its trial
+  was clear. Random plans are tried, adopted and compared with the model. [13, 14]
+- That an adoption which races another, a decision or a placement is made whole or not at all, and applies
+  no revision twice. Two real servers race to adopt, too. [15]
+- That an approval or an adoption is applied whole or not at all, through simulated crashes, outages and lost
+  replies, and that a write isn't done twice for one `Idempotency-Key`. [5, 15]
 - Who may see and change what, on every route. [6, 7]
 - That every route refuses a token that's replaced or revoked while its request is arriving, and that
   a replacement can't be undone by a request that races it. [9]
@@ -186,6 +259,7 @@ deleted. [5, 12]
 - That no reply to a dancer depends on where others go or on a pending revision, and that none to another
   team depends on an approval. Each is played in two worlds that differ in just that. Timing isn't
   compared, and ids do give away some counts (see NOTES.md). [7]
-- That blank names are refused, and that tokens, revisions and names from older builds still work.
+- That blank names are refused, and that tokens, revisions, versions and names from older builds still work.
 - The limits on a routine's size, at their edges, through the built server, and that one request can
-  turn a full routine into any other.
+  turn a full routine into any other. The same for a plan's size, and that the largest trials take under
+  ten seconds.
