@@ -1,9 +1,9 @@
 # Notes
 
 ## Open questions about the spec
-- **Which of a plan's own `changes` are "otherwise invalid today"?** Here, two for one dancer and count are
-  merged or get `overlap`, and over 20,000 get `plan_too_large`, though placing gives 400 for both. Removing a
-  placement that the routine lacks gets 400, even if one of the plan's revisions adds or removes it.
+- **May a dancer see the other dancers' changes in their updates?** The ticket for `/my-updates` has each item as
+  `/versions/:number` gives it, but that would show a dancer where others go, against rule 7. So a dancer's
+  items have only their own `changes`, and are otherwise the same. Captains and choreographers get them whole.
 
 ## Rules that must always hold
 1. No two dancers in a routine are ever closer than its minimum spacing, on a count or between counts.
@@ -25,6 +25,9 @@
     the trial listed no hazard and no conflict.
 15. An adoption makes every change and approves every revision, or does nothing. No revision is applied twice,
     or once declined or withdrawn, even when requests arrive together.
+16. A member's updates since a version are every later one that has a change for them, once and in order, and
+    no other.
+17. Making their listed changes in turn, on their path as it was at that version, gives their path as it is now.
 
 ## Other rules
 The owner has settled these:
@@ -37,6 +40,9 @@ The owner has settled these:
 - The admin may issue any choreographer's token, even a leaver's, and so can enter any team.
 - Teams have no quotas.
 - A choreographer may replace another's token. The admin is then the way back in.
+- Two of a plan's own `changes` for one dancer and count are merged or get `overlap`, and over 20,000 get
+  `plan_too_large`, though placing gives 400 for both. Removing a placement that the routine lacks gets 400,
+  even if one of the plan's revisions adds or removes it.
 
 The builder chose these:
 - Exactly the minimum spacing, and exactly the top speed, are allowed.
@@ -56,6 +62,11 @@ The builder chose these:
   A pending one that moves nobody is listed with no dancers, and one that's unsafe or stale is still listed.
 - Each accepted change to a routine makes a new version, even if it alters nothing, as an empty plan does.
 - A dancer can tell from a routine's `version` that it has changed, even if their own path hasn't.
+- A dancer's update has all of that version's `revision_ids`, even those of revisions that only changed others.
+- What an update shows goes by the caller's role now, and not their role when the version was made.
+- A page of updates ends before the version that would take it over 20,000 changes. Only those that the caller
+  is shown count, so where a dancer's page ends says nothing of the others.
+- A bad `since` gets 400 before the routine is looked up.
 - Any member can be placed, whatever their role. Only captains propose, since choreographers needn't.
 - Someone leaves by having their token revoked. Their name, placements and pending revisions stay.
 - A choreographer can't set their own role, though they'd keep their token. That gets `own_access` too.
