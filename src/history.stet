@@ -7,7 +7,9 @@ import server/db { Page, Tx }
 import server/http
 import server/row_ids { Id }
 import server/verbs { Verbs }
-import ./access { Bearer, Choreographer, Lead, Members, Revisions, Routines }
+import ./access {
+  Adopted, Bearer, Choreographer, Lead, Member, Members, Revisions, Routines, Versions,
+}
 import ./changes { StoredChanges }
 import ./charts { Change, Limits }
 import ./members { Paging }
@@ -16,6 +18,7 @@ import ./routines { Routine }
 pub fn add_routes(edit router: http.Router<Bearer>) {
   router.query("GET /routines/:id/versions", list_versions)
   router.query("GET /routines/:id/versions/:number", show_version)
+  router.query("GET /routines/:id/my-updates", list_own_updates)
 }
 
 // The revisions that a version approves. One that's approved alone has just the version's changes.
@@ -47,7 +50,7 @@ pub fn record(
 }
 
 // It has a revision_id just when it approved exactly one.
-data Version is Json, Row {
+pub data Version is Json, Row {
   version: Int,
   made_by: Id<Members>,
   made_at: Moment,
@@ -56,19 +59,27 @@ data Version is Json, Row {
   limits: Limits,
 }
 
-data WholeVersion is Json, Row { version: Version, changes: StoredChanges }
+pub data WholeVersion is Json, Row { version: Version, changes: StoredChanges }
 
-fn versions_of(caller: Lead, routine: Id<Routines>) -> sql.Rows<WholeVersion> {
+// Both sets of rows have to be one routine's.
+pub fn with_revisions(
+  versions: sql.Rows<Versions>,
+  adopted: sql.Rows<Adopted>,
+) -> sql.Rows<WholeVersion> {
   """
     select version, made_by, made_at, tempo, min_spacing, top_speed, changes, revision_ids,
       case when cardinality(revision_ids) = 1 then revision_ids[1] end as revision_id
-    from {caller.versions(routine)}, lateral (
+    from {versions}, lateral (
       select array(
         select routine_version.revision_id where routine_version.revision_id is not null
         union all
-        select revision_id from {caller.adopted(routine)} where version = routine_version.version
+        select revision_id from {adopted} where version = routine_version.version
         order by 1) as revision_ids) approved
     """
+}
+
+fn versions_of(caller: Lead, routine: Id<Routines>) -> sql.Rows<WholeVersion> {
+  with_revisions(caller.versions(routine), caller.adopted(routine))
 }
 
 fn list_versions(caller: Lead, edit tx: Tx, id: Id<Routines>, paging: Paging) -> Page<Version> {
@@ -80,4 +91,21 @@ fn show_version(caller: Lead, edit tx: Tx, id: Id<Routines>, number: Int) -> Who
   error.found(
     tx.one<WholeVersion>("select * from {versions_of(caller, id)} where version = {number}")
   )
+}
+
+// ## A member's updates
+
+type Since = Int where 0 <= it <= 1_000_000_000
+data Learned is http.Query { since: Since = 0 }
+
+fn list_own_updates(
+  caller: Member,
+  edit tx: Tx,
+  id: Id<Routines>,
+  learned: Learned,
+  paging: Paging,
+) -> Page<WholeVersion> {
+  routine = routines.find(caller, edit tx, id)
+  rows = caller.own_versions(routine.id).where("version > {learned.since}")
+  tx.page<WholeVersion>(rows, "version", paging.page())
 }

@@ -954,6 +954,14 @@ test "versions from before plans list the revisions that they approved" {
   })
 }
 
+test "versions that were already stored are among a member's updates" {
+  with_old_rows(earlier_versions, () => {
+    choreographer = with_token("Cho", admin().post("/choreographers/1/token", "").text_at("token"))
+    expect choreographer.get("/routines/1/my-updates").json_at("items")
+      == "[{choreographer.get("/routines/1/versions/1").body}]"
+  })
+}
+
 // ## Pending moves
 
 // One line for each revision on the page.
@@ -1076,6 +1084,9 @@ fn set_up_team(name: Str) -> Customer {
   expect choreographer.client.post("/routines/{routines[1]}/adopt?overwrite=1", safe).status()
     == 200
 
+  updates = "/routines/{routines[1]}/my-updates?since=0&limit=1"
+  _ = ann.client.get("{updates}&after={ann.client.get(updates).text_at("next")}")
+
   noted =
     json.object().put("note", "{name} idea").raw("changes", "[{at(bo, 8, 200, 100)}]").finish()
   expect captain.client.post("/routines/{routines[0]}/revisions", noted).text_at("note")
@@ -1092,7 +1103,12 @@ fn set_up_team(name: Str) -> Customer {
       (others, "select * from adopted_revision"),
       ([ann.client], "select * from revision"),
     ],
-    refused: [(ann.client, "/* except /me /members /routines /routines/:id /routines/:id/my-path")],
+    refused: [
+      (
+        ann.client,
+        "/* except /me /members /routines /routines/:id /routines/:id/my-path /routines/:id/my-updates",
+      ),
+    ],
     leavers: [
       (spare.client, choreographer.client.new_request("DELETE", "/members/{spare.id}/token", "")),
     ],
@@ -1138,6 +1154,23 @@ test "a dancer can't tell where anyone else goes" {
     through_bo = [at(ann, 8, 0, 0)]
     expect place(ann, id, through_bo).status() == 403
       and propose(ann, id, through_bo).status() == 403
+  })
+}
+
+test "a dancer can't tell where anyone else goes in a version that changes them too" {
+  set_time_limit(5m)
+  two_worlds.run(with_server, worlds => {
+    troupe = add_troupe()
+    (Troupe { choreographer, captain, ann, bo }, id) = (troupe, add_duet(troupe))
+    own = at(ann, 8, -200, 100)
+    _ = worlds.secretly_either(
+      owner: bo.client,
+      outsiders: [ann.client],
+      () => place(choreographer, id, [own, at(bo, 8, 300, 0)]),
+      () => place(choreographer, id, [removal(bo, 0), at(captain, 4, 0, 900), own]),
+    )
+
+    worlds.also_get(["/routines/{id}/my-updates?since=1"])
   })
 }
 
