@@ -5,11 +5,13 @@ import json { Json }
 import sql { Row }
 import server/db { Page, Tx }
 import server/http
+import server/row
 import server/row_ids { Id }
 import server/verbs { Verbs }
 import ./access {
   Adopted, Bearer, Choreographer, Lead, Member, Members, Revisions, Routines, Versions,
 }
+import ./book
 import ./changes { StoredChanges }
 import ./charts { Change, Limits }
 import ./members { Paging }
@@ -98,6 +100,8 @@ fn show_version(caller: Lead, edit tx: Tx, id: Id<Routines>, number: Int) -> Who
 type Since = Int where 0 <= it <= 1_000_000_000
 data Learned is http.Query { since: Since = 0 }
 
+data Numbered is Row { version: Int }
+
 fn list_own_updates(
   caller: Member,
   edit tx: Tx,
@@ -107,5 +111,23 @@ fn list_own_updates(
 ) -> Page<WholeVersion> {
   routine = routines.find(caller, edit tx, id)
   rows = caller.own_versions(routine.id).where("version > {learned.since}")
-  tx.page<WholeVersion>(rows, "version", paging.page())
+  var wanted = paging.page()
+  numbers = tx.page<Numbered>(rows, "version", wanted)
+
+  // Those could have millions of changes between them, so they're read one at a time, and the page
+  // ends when it's full. Only the changes that the caller is shown count.
+  var items = List<WholeVersion>(), shown = 0
+  for Numbered { version } in numbers.items {
+    item = row.required(tx.one<WholeVersion>("select * from {rows} where version = {version}"))
+    shown += changes.from_store(item.changes).size
+    if shown > book.max_changes and not items.is_empty() {
+      wanted.limit = items.size
+      shorter = tx.page<Numbered>(rows.where("version <= {version}"), "version", wanted)
+      return Page { items, next: shorter.next }
+    }
+
+    items.push(item)
+  }
+
+  Page { items, next: numbers.next }
 }
