@@ -1,0 +1,77 @@
+#!/usr/bin/env python3
+"""The built server tries and adopts the largest plans that the limits allow."""
+import random
+import time
+
+from servers import add_routine, at, call, placements_of, run, wandering
+
+
+def try_in_time(captain, routine, plan):
+    began = time.monotonic()
+    trial = call(200, captain, "POST", f"{routine}/trial", plan)
+    assert time.monotonic() - began < 10
+    return trial
+
+
+def pile_ups(choreographer, captain, dancers):
+    """Full routines in which everyone collides. Each dancer has counts of their own, so there are
+    two million stretches to look at."""
+    rng, routine = random.Random(0), add_routine(choreographer)
+
+    def anywhere(reach):
+        return lambda i, step: (rng.randint(-reach, reach), rng.randint(-reach, reach))
+
+    for spacing, spot in [
+        (10_000, anywhere(3_000)),  # one long spell for each pair
+        (10_000, anywhere(10_000)),  # many spells, with the largest numbers
+        (50, lambda i, step: (0, 0)),  # every moment ties
+        (1, lambda i, step: ((-1) ** (i + step) * 10_000, 0)),  # brief spells, hard to round
+        (10_000, lambda i, step: ((-1) ** (i + step) * 3_000, i)),  # many close passes in a spell
+    ]:
+        changes = [at(dancer, step * 200 + i, *spot(i, step))
+                   for i, dancer in enumerate(dancers[:200]) for step in range(50)]
+        plan = {"changes": changes + changes, "limits": {"min_spacing": spacing}}
+        trial = try_in_time(captain, routine, plan)
+        counts = [hazard["count"] for hazard in trial["hazards"]]
+        assert len(counts) == 1_000 and counts == sorted(counts) and trial["more_hazards"]
+        assert call(409, choreographer, "POST", f"{routine}/adopt", plan)["code"] == "too_close"
+
+
+def largest_plan(choreographer, captain, dancers):
+    """A hundred revisions move every placement of a full routine one count later."""
+    routine, placed = add_routine(choreographer), wandering(dancers[:200], 0)["changes"]
+    call(200, choreographer, "POST", f"{routine}/placements", {"changes": placed})
+    removals = [{**change, "spot": None} for change in placed]
+    later = [{**change, "count": change["count"] + 1} for change in placed]
+    ids = [
+        call(201, captain, "POST", f"{routine}/revisions",
+             {"changes": later[i:i + 100] + removals[i:i + 100]})["id"]
+        for i in range(0, 10_000, 100)
+    ]
+    nudged = [{**it, "spot": {**it["spot"], "x": it["spot"]["x"] + 1}} for it in placed]
+    call(200, choreographer, "POST", f"{routine}/placements", {"changes": nudged})
+
+    # A plan's size comes before its overlaps, and those before the routine's size.
+    extra = at(dancers[200], 0, 9_900, 9_900)
+    for code, plan in [
+        ("plan_too_large", {"revisions": ids, "changes": [later[0]]}),
+        ("plan_too_large", {"changes": placed + nudged + [extra]}),
+        ("overlap", {"revisions": ids[:1], "changes": [extra, placed[0]]}),
+        ("routine_full", {"revisions": ids[:1], "changes": [extra]}),
+    ]:
+        for route in ["trial", "adopt"]:
+            assert call(409, choreographer, "POST", f"{routine}/{route}", plan)["code"] == code
+
+    plan = {"revisions": ids[::-1]}
+    trial = try_in_time(captain, routine, plan)
+    assert trial["hazards"] == [] and len(trial["conflicts"]) == 10_000
+    refused = call(409, choreographer, "POST", f"{routine}/adopt", plan)
+    assert refused["conflicts"] == trial["conflicts"]
+    call(200, choreographer, "POST", f"{routine}/adopt?overwrite=2", plan)
+    assert placements_of(captain, routine) == later
+    made = call(200, captain, "GET", f"{routine}/versions/3")
+    assert made["version"]["revision_ids"] == ids
+    assert made["changes"] == [change for pair in zip(removals, later) for change in pair]
+
+
+run(largest_plan, pile_ups)

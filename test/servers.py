@@ -1,0 +1,98 @@
+"""What the scripts here share. It runs two copies of the built server on one database."""
+import json
+import os
+import random
+import subprocess
+import time
+import urllib.error
+import urllib.request
+
+ADMIN = "the-admin-token-for-this-script"
+PORTS = [int(os.environ["PORT"]), int(os.environ["PORT"]) + 1]
+HTTP = urllib.request.build_opener(urllib.request.ProxyHandler({}))
+
+
+def send(token, method, path, body=None, server=0):
+    request = urllib.request.Request(
+        f"http://127.0.0.1:{PORTS[server]}{path}",
+        data=None if body is None else json.dumps(body, indent=4).encode(),
+        method=method,
+        headers={"authorization": f"Bearer {token}", "content-type": "application/json"},
+    )
+    try:
+        with HTTP.open(request, timeout=60) as response:
+            return response.status, json.loads(response.read())
+    except urllib.error.HTTPError as response:
+        return response.code, json.loads(response.read())
+
+
+def call(status, token, method, path, body=None):
+    began = time.monotonic()
+    got, reply = send(token, method, path, body)
+    assert got == status, (method, path, got, reply)
+    if (took := time.monotonic() - began) > 0.1:
+        print(f"{method} {path} took {took:.2f} s")
+    return reply
+
+
+def wait_until_listening(port):
+    for _ in range(300):
+        try:
+            return HTTP.open(f"http://127.0.0.1:{port}/healthz", timeout=5).close()
+        except OSError:
+            time.sleep(0.1)
+    raise SystemExit("the server didn't start")
+
+
+def at(dancer, count, x, y):
+    return {"dancer_id": dancer, "count": count, "spot": {"x": x, "y": y}}
+
+
+def add_routine(choreographer):
+    limits = {"tempo": 120, "min_spacing": 50, "top_speed": 300}
+    routine = call(201, choreographer, "POST", "/routines", {"name": "Finale", "limits": limits})
+    return f"/routines/{routine['id']}"
+
+
+def wandering(dancers, seed):
+    """Each dancer roams their own square, on counts of their own, so every pair has many stretches."""
+    rng = random.Random(seed)
+    return {"changes": [
+        at(dancer, step * 200 + i,
+           i % 15 * 1300 - 9700 + rng.randrange(1200), i // 15 * 1300 - 9700 + rng.randrange(1200))
+        for i, dancer in enumerate(dancers) for step in range(50)
+    ]}
+
+
+def placements_of(captain, routine):
+    paths = call(200, captain, "GET", f"{routine}/chart")["paths"]
+    return [at(path["dancer"]["id"], **mark) for path in paths for mark in path["placements"]]
+
+
+def add_team():
+    team = call(201, ADMIN, "POST", "/teams", {"name": "Comets", "choreographer": "Cho"})
+    token_path = f"/choreographers/{team['choreographer_id']}/token"
+    choreographer = call(201, ADMIN, "POST", token_path)["token"]
+
+    def add(name, role):
+        return call(201, choreographer, "POST", "/members", {"name": name, "role": role})["id"]
+
+    captain = call(201, choreographer, "POST", f"/members/{add('Cap', 'captain')}/token")["token"]
+    return choreographer, captain, [add(f"Dancer {i}", "dancer") for i in range(201)]
+
+
+def run(*scenes):
+    servers = [
+        subprocess.Popen([os.environ["PROGRAM"]], env={**os.environ, "PORT": str(port), "ADMIN_TOKEN": ADMIN})
+        for port in PORTS
+    ]
+    try:
+        for port in PORTS:
+            wait_until_listening(port)
+        team = add_team()
+        for scene in scenes:
+            scene(*team)
+    finally:
+        for server in servers:
+            server.terminate()
+            server.wait()
