@@ -90,6 +90,10 @@ fn main() {
   // Admitting a member to a change locks their team, across all copies of the server. So a team's
   // changes take turns, and what a handler has checked is still true when it commits.
   var opened = db.open_from_settings(db.all_read_committed())
+
+  // A transaction is idle while its chart is checked, which may take as long as book.checking
+  // allows.
+  opened.idle_transaction_timeout = 10s
   opened.migrate<database.Migrations>()
 
   // Up to four cores serve requests. They share what's created above, and the database's

@@ -1,9 +1,11 @@
 #!/usr/bin/env python3
 """The built server tries and adopts the largest plans that the limits allow."""
 import random
+import signal
 import time
+from concurrent.futures import ThreadPoolExecutor
 
-from servers import add_routine, at, call, placements_of, run, wandering
+from servers import RUNNING, add_routine, at, call, placements_of, run, wandering
 
 
 def try_in_time(captain, routine, plan):
@@ -35,6 +37,20 @@ def pile_ups(choreographer, captain, dancers):
         counts = [hazard["count"] for hazard in trial["hazards"]]
         assert len(counts) == 1_000 and counts == sorted(counts) and trial["more_hazards"]
         assert call(409, choreographer, "POST", f"{routine}/adopt", plan)["code"] == "too_close"
+
+
+def slow_trial(choreographer, captain, dancers):
+    """A trial that's held up for over three seconds, as on a slow machine, keeps its transaction."""
+    routine = add_routine(choreographer)
+    plan = {"changes": [at(dancer, step * 200 + i, (-1) ** (i + step) * 10_000, 0)
+                        for i, dancer in enumerate(dancers[:200]) for step in range(50)]}
+    with ThreadPoolExecutor(1) as pool:
+        trial = pool.submit(call, 200, captain, "POST", f"{routine}/trial", plan)
+        time.sleep(0.5)
+        RUNNING[0].send_signal(signal.SIGSTOP)
+        time.sleep(3.2)
+        RUNNING[0].send_signal(signal.SIGCONT)
+    assert trial.result()["more_hazards"]
 
 
 def largest_plan(choreographer, captain, dancers):
@@ -74,4 +90,4 @@ def largest_plan(choreographer, captain, dancers):
     assert made["changes"] == [change for pair in zip(removals, later) for change in pair]
 
 
-run(largest_plan, pile_ups)
+run(slow_trial, largest_plan, pile_ups)

@@ -10,6 +10,7 @@ import urllib.request
 ADMIN = "the-admin-token-for-this-script"
 PORTS = [int(os.environ["PORT"]), int(os.environ["PORT"]) + 1]
 HTTP = urllib.request.build_opener(urllib.request.ProxyHandler({}))
+RUNNING = []
 
 
 def send(token, method, path, body=None, server=0):
@@ -82,7 +83,7 @@ def add_team():
 
 
 def run(*scenes):
-    servers = [
+    RUNNING[:] = [
         subprocess.Popen([os.environ["PROGRAM"]], env={**os.environ, "PORT": str(port), "ADMIN_TOKEN": ADMIN})
         for port in PORTS
     ]
@@ -93,6 +94,6 @@ def run(*scenes):
         for scene in scenes:
             scene(*team)
     finally:
-        for server in servers:
+        for server in RUNNING:
             server.terminate()
             server.wait()
