@@ -455,6 +455,49 @@ fn Season.expect_reads(self, routine: Int) {
   }
 }
 
+// Follows `next` to the end, and returns each item's version and changes.
+fn read_updates(of: Person, path: Str) -> List<(Int, List<Edit>)> {
+  var found = List<(Int, List<Edit>)>(), after = ""
+  loop {
+    page = json.parse(of.client.get("{path}&after={after}").body)
+    for item in page.at("items").items() {
+      found.push((item.at("version").at("version").int(), item.at("changes").items().map(edit_in)))
+    }
+
+    after = page.at("next").opt_text() else return found
+  }
+}
+
+fn edit_in(change: json.Node) -> Edit {
+  spot = change.at("spot")
+  Edit {
+    dancer: change.at("dancer_id").int(),
+    count: change.at("count").int(),
+    spot: spot.at("x").opt_int().map(x => (x, spot.at("y").int())),
+  }
+}
+
+// Each of the cast catches up from the start, and from some other version.
+fn Season.expect_updates(edit self, routine: Int) {
+  ModelRoutine { id, versions } = copy @routines[routine]
+  for member in copy @cast {
+    for since in [0, @rng.below(versions.size)] {
+      var expected = List<(Int, List<Edit>)>()
+      for number, version in versions {
+        own = version.edits.filter(it => it.dancer == member.id)
+        if number > since and not own.is_empty() {
+          expected.push((number, if member.id == @troupe.captain.id { version.edits } else { own }))
+        }
+      }
+
+      listed = read_updates(member, "/routines/{id}/my-updates?since={since}&limit=3")
+      expect listed == expected
+      caught_up = versions[since].floor.edited(listed.flat_map(it => it.1))
+      expect marks_json(caught_up.path(member.id)) == own_path(member, id)
+    }
+  }
+}
+
 // Returns the outcomes that it came across.
 fn play_season(seed: u64, steps: Int, spread: Spread = Spread {}) -> Set<Text> {
   var season = Season(seed, spread), outcomes = Set<Text>()
@@ -464,7 +507,11 @@ fn play_season(seed: u64, steps: Int, spread: Spread = Spread {}) -> Set<Text> {
     season.expect_pending_moves()
   }
 
-  for routine in 0..3 { season.expect_reads(routine) }
+  for routine in 0..3 {
+    season.expect_reads(routine)
+    season.expect_updates(routine)
+  }
+
   if season.overwrites > 0 { outcomes.add("approve overwrote") }
   outcomes
 }

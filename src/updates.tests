@@ -1,6 +1,7 @@
 // A member asks which versions of a routine have changed their part.
 import json
 import keys
+import tasks
 import server/scenarios { Reply, anonymous }
 import ./main {
   Person, Troupe, add_member, add_team, add_troupe, admin, at, decide, fake_keys, place, plan,
@@ -192,5 +193,28 @@ test "updates come in pages" {
     expect numbers_in(it.updates(it.q, "?since=5&limit=50&after={fifty.text_at("next")}"))
       == from_to(56, 105)
     expect numbers_in(it.updates(it.p)) == [1, 3, 5] and is_last(it.updates(it.p))
+  })
+}
+
+test "a member who catches up while versions are being made misses none, and gets none twice" {
+  set_time_limit(5m)
+  with_server(() => {
+    it = Rehearsal()
+    parts = simulate(only: [], () => tasks.map_index(4, i => {
+      if i < 3 {
+        it.make([at(it.q, i + 1, 0, 300)])
+        return List<Int>()
+      }
+
+      var seen = List<Int>()
+      for _ in 0..3 {
+        seen.append(numbers_in(it.updates(it.q, "?since={seen.last() else 0}&limit=2")))
+      }
+
+      seen
+    }))
+
+    rest = numbers_in(it.updates(it.q, "?since={parts[3].last() else 0}"))
+    expect parts[3] + rest == [2, 6, 7, 8]
   })
 }
