@@ -47,6 +47,16 @@ pub spec fn is_placed_after(before: Chart, changes: [Change], dancer_id: Int, ma
   is_placed_after(before, changes[..changes.size - 1], dancer_id, mark)
 }
 
+// A dancer who makes only their own changes ends up with the same path as if all had been made.
+pub proof fn own_changes_suffice(before: Chart, changes: [Change], dancer_id: Int, mark: Mark) {
+  claim is_placed_after(before, changes.filter(it => it.dancer_id == dancer_id), dancer_id, mark)
+    == is_placed_after(before, changes, dancer_id, mark)
+
+  if not changes.is_empty() {
+    own_changes_suffice(before, changes[..changes.size - 1], dancer_id, mark)
+  }
+}
+
 // Returns the chart with all of these changes made, and no others.
 pub fn Chart.revised(self, changes: [Change]) -> Chart {
   claim result.limits == @limits

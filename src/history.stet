@@ -109,6 +109,11 @@ fn list_own_updates(
   learned: Learned,
   paging: Paging,
 ) -> Page<WholeVersion> {
+  // A page of several versions is never over its size.
+  claim if succeeds and result.items.size > 1 {
+    result.items.sum(item => changes.from_store(item.changes).size) <= book.max_changes
+  }
+
   routine = routines.find(caller, edit tx, id)
   rows = caller.own_versions(routine.id).where("version > {learned.since}")
   var wanted = paging.page()
