@@ -74,6 +74,19 @@ Version 2 has all three changes, and `"revision_ids":[2,3]`. The first trial get
 {"version":1,"hazards":[{"error":"Ann and Bo would be closer than 50 cm at count 4.","code":"too_close","dancers":[{"id":2,"name":"Ann"},{"id":3,"name":"Bo"}],"count":4,"distance":0}],"more_hazards":false,"conflicts":[]}
 ```
 
+## Catching up
+Bo learned his part in Cross at version 1, and missed the rehearsal where that plan was adopted:
+
+```sh
+get $BO '/routines/2/my-updates?since=1'
+```
+
+```json
+{"items":[{"version":{"version":2,"made_by":1,"made_at":"…","revision_ids":[2,3],"limits":{"tempo":120,"min_spacing":50,"top_speed":300}},"changes":[{"dancer_id":3,"count":4,"spot":{"x":0,"y":-200}},{"dancer_id":3,"count":8,"spot":{"x":0,"y":200}}]}]}
+```
+
+Making those two changes on the path that he learned gives his path now. Next time he asks with `since=2`.
+
 ## The API
 | Route | Who | What it does |
 |-|-|-|
@@ -84,6 +97,7 @@ Version 2 has all three changes, and `"revision_ids":[2,3]`. The first trial get
 | `POST`, `DELETE /members/:id/token` | choreographer | Issues, replaces or revokes a token |
 | `GET /routines`, `GET /routines/:id` | any member | Names, limits and versions |
 | `GET /routines/:id/my-path` | any member | The caller's own placements |
+| `GET /routines/:id/my-updates?since=` | any member | The later versions that have a change for the caller |
 | `GET /routines/:id/chart` | captain, choreographer | Everyone's placements |
 | `POST /routines` | choreographer | Adds an empty routine |
 | `POST /routines/:id/placements` | choreographer | Makes `changes` at once |
@@ -159,6 +173,15 @@ Then conflicts get `stale`, listed as in a trial, and `?overwrite=` works as for
 all of the plan's `changes`, once each, by dancer id and then count. Every version lists those that it
 approved in `revision_ids`, in order of id, and has a `revision_id` just when that's exactly one.
 
+### Updates
+`/my-updates` lists the versions after `since` that place the caller or remove one of their placements, oldest
+first, even if that altered nothing or was undone later. `since` is a whole number from 0 to 1,000,000,000, or
+0 if it's left out, and anything else gets 400. Send it again with each `after`.
+
+Each item is as `/versions/:number` gives it, except that **a dancer gets only their own `changes`,** since
+they see no path but their own. A page shows up to 20,000 changes, so it may be cut short, but it has an item
+if any remain.
+
 ### Limits
 All numbers that you send are whole. Counts run from 0 to 10,000, and `x` and `y` are centimeters from
 the middle of the floor, from -10,000 to 10,000. `tempo` is counts a minute, from 1 to 1,000.
@@ -173,6 +196,9 @@ are kept as sent, and blank ones that are already stored still read.
 Teams have no quotas, so one team's heavy requests can slow the others, and it can fill the disk. With 100
 pending revisions of 10,000 changes each, 40 requests at once for `/pending-moves` held another team up
 for 8 seconds. The slowest such page that we've found takes about 12 seconds alone.
+
+`/my-updates` searches the versions after `since`. With 1,000 of them, of 20,000 changes each, a page takes
+about a second, or 4 seconds for someone who's in none of them.
 
 ## What's proved, and what's only tested
 The numbers in brackets are those of the rules in NOTES.md.
@@ -189,6 +215,8 @@ The numbers in brackets are those of the rules in NOTES.md.
 - Merging changes adds none, and puts them in order with one for each dancer and count, so none undoes
   another. One is only lost where an overlap is reported, and each overlap is real. [15]
 - Applying a list of changes to a chart makes all of them, and alters nothing else. [5]
+- Making only the changes that are for one dancer gives them the same path as making them all. That their
+  updates have just those changes is only tested. [17]
 - The conflicts that are found are just the changes that conflict, given what the placements were. If
   there are none, whatever was placed or removed since the proposal stays so once it's applied. [12]
 - The dancers that some changes are said to move are just those who'd be somewhere else at some instant,
@@ -212,6 +240,7 @@ The numbers in brackets are those of the rules in NOTES.md.
 - A trial lists no hazard just when its plan, made on the chart that it read, is safe. [13, 14]
 - Placing or proposing hands on every change that was sent. Those that are kept for a proposal are the
   ones that passed the check.
+- A page of updates that has several versions has no more than 20,000 changes.
 
 The proofs stop at the SQL, since they can't see what a statement does, and before a reply is put
 together. They assume that the library for big integers has stack enough to multiply two of 128 bits.
@@ -250,6 +279,9 @@ final. No version is ever edited or deleted. [5, 12, 15]
   no revision twice. Two real servers race to adopt, too. [15]
 - That an approval or an adoption is applied whole or not at all, through simulated crashes, outages and lost
   replies, and that a write isn't done twice for one `Idempotency-Key`. [5, 15]
+- Which versions are a member's updates, their order and their pages, and that a dancer's have only their own
+  changes. After each random season, everyone's are compared with the model, and made on their old path to give
+  their present one. A member also catches up while versions are being made. [7, 16, 17]
 - Who may see and change what, on every route. [6, 7]
 - That every route refuses a token that's replaced or revoked while its request is arriving, and that
   a replacement can't be undone by a request that races it. [9]
@@ -262,4 +294,4 @@ final. No version is ever edited or deleted. [5, 12, 15]
 - That blank names are refused, and that tokens, revisions, versions and names from older builds still work.
 - The limits on a routine's size, at their edges, through the built server, and that one request can
   turn a full routine into any other. The same for a plan's size, and that the largest trials take under
-  ten seconds.
+  ten seconds. And where a page of the largest updates ends.
