@@ -203,47 +203,52 @@ about a second, or 4 seconds for someone who's in none of them.
 ## What's proved, and what's only tested
 The numbers in brackets are those of the rules in NOTES.md.
 
-**Proved,** for every chart, in exact arithmetic that never overflows:
-- A chart passes the check just when no two dancers are closer than the spacing at any fraction of any
-  count, and no move is faster than the top speed. One that passes is only refused for its size. [1, 2]
+**Proved of every chart,** which is a routine's limits and placements:
+- A chart passes the safety check just when no two dancers are ever closer than the spacing, on a count or
+  between counts, and no move is faster than the top speed. The check is exact, and never overflows. A chart
+  that passes is only refused for its size. [1, 2]
 - When the check finds a hazard, the dancers that it names really are too fast on that move, or too
   close at the count that it names, even after rounding. That count is from 0 to 10,000. [3]
-- Each hazard that's listed for a chart is real in the same way, and the list is empty just when the chart
-  would pass the check for hazards. Unless the list is full and says that there are more, it has every move
-  that's too fast, and every pair that's ever too close. That a pair has just one entry for each spell is
-  only tested. [13, 14]
-- Merging changes adds none, and puts them in order with one for each dancer and count, so none undoes
-  another. One is only lost where an overlap is reported, and each overlap is real. [15]
-- Applying a list of changes to a chart makes all of them, and alters nothing else. [5]
-- Making only the changes that are for one dancer gives them the same path as making them all. That their
-  updates have just those changes is only tested. [17]
-- The conflicts that are found are just the changes that conflict, given what the placements were. If
-  there are none, whatever was placed or removed since the proposal stays so once it's applied. [12]
-- The dancers that some changes are said to move are just those who'd be somewhere else at some instant,
+- A trial's search finds only real hazards, and finds none just when the chart is safe. Unless its list is
+  full and says that there are more, it has every move that's too fast, and every pair that's ever too close.
+  It's only tested that a pair gets one entry for each of its spells, and that this search never
+  overflows. [13, 14]
+- Merging a plan's changes adds none, and leaves one for each dancer and count, so none undoes another. It
+  only drops a change where it reports an overlap, and each overlap is real. [15]
+- Making a list of changes to a chart makes all of them, and alters nothing else. [5]
+- Making only one dancer's changes gives them the same path as making everyone's. That their updates have
+  those changes is only tested. [17]
+- The search for conflicts finds every change that conflicts, and no other. If it finds none, the revision
+  undoes nothing that was placed or removed since it was proposed. [12]
+- The dancers that a revision is said to move are just those who'd be somewhere else at some instant,
   or would join or leave the routine.
-- A chart that's built from rows has just their placements. The rows that are picked to be deleted and
-  added turn the old chart into the new one, and each added row is for the same routine.
+- A chart that's built from the database's rows has just their placements. The rows that are picked to be
+  deleted and added turn the old chart into the new one, and none is added to another routine.
 
-**Proved of the calls that routes make:**
-- Every change starts from the routine and the chart that were read in its own transaction. What's handed
-  on to be saved is that chart with all of the changes made, and it has passed the check. The history is
-  handed the same changes. [1, 2, 4, 5]
-- Approving a revision rechecks and makes all of its own changes, in its own routine and under that
-  routine's present limits, before it's marked approved in the same transaction. [4, 5]
-- If a revision has a record of what its placements were, approval only makes its changes after finding no
-  conflict with the chart that it's changing, or when `overwrite` is that routine's version. That each new
-  proposal stores the record is only tested. [12]
-- An adoption makes each change of the revisions that it read, each further one that was sent, and no other,
-  before it marks any revision approved. It only does so if none of those revisions conflicts with the chart
-  that it's changing, or when `overwrite` is that routine's version. That it reads the revisions that were
-  named, and takes the limits that were sent, is only tested. [12, 15]
-- A trial lists no hazard just when its plan, made on the chart that it read, is safe. [13, 14]
-- Placing or proposing hands on every change that was sent. Those that are kept for a proposal are the
-  ones that passed the check.
+**Proved of requests:**
+- A change starts from the routine as it was read in the same transaction. The chart that goes to be saved
+  is that one with all of the changes made, and it has passed the check. The history is given the same
+  changes. [1, 2, 4, 5]
+- Placing and proposing drop none of the changes that were sent. A proposal keeps the same changes that
+  passed the check.
+- Approval rechecks and makes all of a revision's changes, in its own routine and under that routine's
+  present limits, before it marks the revision approved in the same transaction. [4, 5]
+- Adoption makes every change of the plan's revisions, every further change that was sent, and no other,
+  before it marks any revision approved. [15]
+- Approval and adoption only make a revision's conflicting change if `overwrite` is the routine's present
+  version. This relies on the revision's record of what the placements were, and one from an older build has
+  none. That each new proposal stores that record is only tested. [12]
+- A trial lists no hazard just when the plan that it tries is safe. That it tries the plan that was sent, and
+  lists its conflicts, is only tested. [13, 14]
 - A page of updates that has several versions has no more than 20,000 changes.
 
-The proofs stop at the SQL, since they can't see what a statement does, and before a reply is put
-together. They assume that the library for big integers has stack enough to multiply two of 128 bits.
+**Where the proofs stop.** They say what's true of a change if it's saved. These are only tested:
+- That a good request succeeds, and that one which succeeds was saved.
+- That the limits which are checked and saved are the ones that were sent.
+- That the SQL reads and writes the right rows, such as the revisions that a plan names.
+- That a reply says what was found.
+
+The proofs assume that the library for big integers has stack enough to multiply two of 128 bits.
 
 **Checked by the compiler:** one function writes placements or alters a routine's limits, and it needs a
 choreographer and a chart that has passed the check. The route that adds a routine may also write to the
