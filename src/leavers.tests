@@ -1,4 +1,5 @@
-// Which tokens end when a member's token is revoked, or a choreographer is demoted.
+// Which tokens end when a member's token is revoked, a choreographer is demoted, or the admin signs
+// a team out.
 import json
 import keys
 import random
@@ -19,7 +20,12 @@ fn set_role(by: Person, member: Person, role: Str) -> Reply {
 }
 
 fn issue(by: Person, member: Person) -> Reply { by.client.post("/members/{member.id}/token", "") }
-fn issue_by_admin(member: Person) -> Reply { admin().post("/choreographers/{member.id}/token", "") }
+
+fn issue_by_admin(member: Person, query: Str = "") -> Reply {
+  admin().post("/choreographers/{member.id}/token{query}", "")
+}
+
+fn sign_team_out(member: Person) -> Reply { issue_by_admin(member, "?sign_out=team") }
 
 // The same member, with the token in this reply.
 fn holding(member: Person, issued: Reply) -> Person {
@@ -113,15 +119,78 @@ const earlier_team: Sql = """
     (1, 'C', 'choreographer', sha256(repeat('c', 64)::bytea))
   """
 
+fn earlier_members() -> List<Person> {
+  [(1, "a"), (2, "b"), (3, "c")].map(((id, letter)) => {
+    Person { id, client: with_token(letter, letter.repeat(64)) }
+  })
+}
+
 test "a token from before sources were kept comes from nobody" {
   with_old_rows(earlier_team, () => {
-    [a, b, c] = [(1, "a"), (2, "b"), (3, "c")].map(((id, letter)) => {
-      Person { id, client: with_token(letter, letter.repeat(64)) }
-    }) else panic("there are three")
-
+    [a, b, c] = earlier_members() else panic("there are three")
     p = add_member(a, "P", "dancer")
     expect signed_out(revoke(b, a)) == [a.id, p.id]
     expect statuses([a, b, c, p]) == [401, 200, 200, 401]
+  })
+}
+
+// ## Signing a team out
+
+// A, B, P, Q and X. A thief who has A's token has added X, and made Q a choreographer.
+fn add_robbed_team() -> List<Person> {
+  a = add_team("Comets")
+  first_b = add_member(a, "B", "choreographer")
+  b = holding(first_b, issue_by_admin(first_b))
+  (p, q) = (add_member(a, "P", "dancer"), add_member(b, "Q", "dancer"))
+  expect set_role(a, q, "choreographer").status() == 200
+  [a, b, p, q, add_member(a, "X", "choreographer")]
+}
+
+// The admin signs the team out by its first member's id. Its last has a token in the wrong hands.
+fn expect_taken_back(team: [Person]) {
+  (owner, thief, rival) = (team[0], team[team.size - 1], add_team("Rockets"))
+  rivals = [add_member(rival, "R", "dancer"), rival]
+  roster = owner.client.get("/members").body
+
+  issued = sign_team_out(owner)
+  expect issued.status() == 201
+  expect issue(thief, owner).status() == 401 and revoke(thief, owner).status() == 401
+  expect statuses(team) == team.map(_ => 401)
+  expect statuses(rivals) == [200, 200]
+
+  restored = holding(owner, issued)
+  expect restored.client.get("/me").int_at("id") == owner.id
+  expect restored.client.get("/members").body == roster
+  expect statuses([holding(team[2], issue(restored, team[2]))]) == [200]
+}
+
+test "once the team is signed out, a thief can't get back in by a member whom they added" {
+  with_server(() => expect_taken_back(add_robbed_team()))
+}
+
+test "once the team is signed out, a leaver can't use a token from before sources were kept" {
+  with_old_rows(earlier_team, () => {
+    team = earlier_members()
+    expect signed_out(revoke(team[0], team[1])) == [team[1].id]
+    expect_taken_back(team)
+  })
+}
+
+test "a request to sign a team out that's refused, or doesn't ask to, ends no other token" {
+  with_server(() => {
+    team = add_robbed_team()
+    [a, b, p, ..] = team else panic("there are five")
+    for bad in ["yes", "", "Team", "team%20", "team&sign_out=yes"] {
+      expect (bad, issue_by_admin(a, "?sign_out={bad}").status()) == (bad, 400)
+    }
+
+    expect sign_team_out(p).status() == 404
+    expect sign_team_out(Person { ..copy a, id: 99 }).status() == 404
+    expect b.client.post("/choreographers/{a.id}/token?sign_out=team", "").status() == 403
+    expect statuses(team) == [200, 200, 200, 200, 200]
+
+    expect statuses([holding(a, issue_by_admin(a))]) == [200]
+    expect statuses(team) == [401, 200, 200, 200, 200]
   })
 }
 
