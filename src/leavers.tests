@@ -6,6 +6,7 @@ import random
 import sql
 import tasks
 import server/scenarios { Reply }
+import server/test_db
 import ./main {
   Person, add_member, add_team, admin, fake_keys, with_old_rows, with_server, with_token,
 }
@@ -261,6 +262,57 @@ test "a token that the admin issues outlasts a removal that races it" {
   })
 }
 
+// Each of the thief's requests is refused, or comes first and has its token ended.
+test "only the admin's new token works after a sign-out, however the thief's requests race it" {
+  with_server(() => {
+    team = add_robbed_team()
+    [a, _, p, q, x] = team else panic("there are five")
+    replies = simulate(only: [], () => tasks.map_index(4, i => match i {
+      0 => sign_team_out(a)
+      1 => issue(x, p)
+      2 => issue(x, x)
+      else => issue(q, a)
+    }))
+
+    expect statuses([holding(a, replies[0])]) == [200]
+    expect statuses(team) == [401, 401, 401, 401, 401]
+    for reply in replies[1..] {
+      expect reply.status() == 401 or statuses([holding(x, reply)]) == [401]
+    }
+
+    expect test_db.rows("select name from member where token_hash is not null") == [["Comets Cho"]]
+  })
+}
+
+test "a change that races a sign-out is never made after the admin has been answered" {
+  with_server(() => {
+    [a, _, _, _, x] = add_robbed_team() else panic("there are five")
+    seen = simulate(only: [], () => tasks.map_index(2, i => {
+      if i == 0 {
+        expect sign_team_out(a).status() == 201
+        return test_db.rows("select name from member").size
+      }
+
+      x.client.post("/members", `{"name":"Y","role":"choreographer"}`).status()
+    }))
+
+    expect seen == [5, 401] or seen == [6, 201]
+  })
+}
+
+test "a sign-out that races its choreographer's demotion ends every token, or none" {
+  with_server(() => {
+    [a, b, p, _, x] = add_robbed_team() else panic("there are five")
+    outcomes = simulate(only: [], () => tasks.map_index(2, i => match i {
+      0 => sign_team_out(b).status()
+      else => set_role(x, b, "dancer").status()
+    }))
+
+    expect outcomes == [201, 401] or outcomes == [404, 200]
+    expect statuses([a, b, p, x]) == List.filled(4, if outcomes[0] == 201 { 401 } else { 200 })
+  })
+}
+
 // ## A plain model
 // It keeps every token that was ever issued, and the one that was used to issue each.
 
@@ -327,18 +379,30 @@ fn Company.send_removal(edit self, used: Int, member: Person, role: Str?) -> Tex
   ["nobody", "one", "several"][min(ending.size, 2)]
 }
 
+fn Company.send_sign_out(edit self, member: Person) -> Text {
+  reply = sign_team_out(member)
+  if not @is_choreographer(member) {
+    expect reply.status() == 404
+    return "refused"
+  }
+
+  for edit token in @tokens { token.works = false }
+  @expect_issued(reply, member, none)
+}
+
 // Sends one request, and returns what kind it was and how it ended.
 fn Company.step(edit self) -> Text {
   callers = @working().filter(token => @is_choreographer(@tokens[token].holder))
   used = copy (@rng.choice(callers) else panic("no choreographer can sign in"))
   member = copy @tokens[@rng.below(company_size)].holder
-  match @rng.below(16) {
+  match @rng.below(17) {
     0..=7 => @expect_issued(issue(@tokens[used].holder, member), member, used)
     8..=9 if @is_choreographer(member) => @expect_issued(issue_by_admin(member), member, none)
     8..=11 => "promote {@send_removal(used, member, "choreographer")}"
     12 => "demote {@send_removal(used, member, "captain")}"
     13 => "demote {@send_removal(used, member, "dancer")}"
-    else => "revoke {@send_removal(used, member, none)}"
+    14..=15 => "revoke {@send_removal(used, member, none)}"
+    else => "sign out {@send_sign_out(member)}"
   }
 }
 
@@ -352,6 +416,7 @@ fn Company.expect_token(self, token: Int) {
 // Returns the outcomes that it came across.
 fn play(seed: u64, steps: Int) -> Set<Text> {
   var company = Company(seed), outcomes = Set<Text>()
+  rival = add_team("Rockets")
   for _ in 0..steps {
     worked = company.working()
     outcomes.add(company.step())
@@ -359,10 +424,11 @@ fn play(seed: u64, steps: Int) -> Set<Text> {
   }
 
   for token in 0..company.tokens.size { company.expect_token(token) }
+  expect statuses([rival]) == [200]
   outcomes
 }
 
-test "the tokens that work are the model's, whoever issues, revokes and demotes" (seed: u64) {
+test "the tokens that work are the model's, whoever issues and ends them" (seed: u64) {
   set_time_limit(5m)
   with_server(() => _ = play(seed, 30))
 }
@@ -371,6 +437,7 @@ test "a long history of tokens agrees with the model, and has every kind of outc
   set_time_limit(5m)
   with_server(() => {
     outcomes = play(1, 400)
+    expect outcomes.has("sign out issued") and outcomes.has("sign out refused")
     for request in ["revoke", "demote"] {
       for outcome in ["self", "source", "nobody", "one", "several"] {
         expect outcomes.has("{request} {outcome}")

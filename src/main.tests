@@ -139,6 +139,7 @@ type TokenEnd =
   | revoked_and_reissued
   | issuer_revoked
   | issuer_demoted
+  | team_signed_out
 
 fn end_token(how: TokenEnd, by: Person, issuer: Person, of: Person) {
   if how is :issuer_revoked {
@@ -160,6 +161,10 @@ fn end_token(how: TokenEnd, by: Person, issuer: Person, of: Person) {
   if how is :replaced_by_admin {
     expect admin().post("/choreographers/{of.id}/token", "").status() == 201
   }
+
+  if how is :team_signed_out {
+    expect admin().post("/choreographers/{issuer.id}/token?sign_out=team", "").status() == 201
+  }
 }
 
 test "no route serves a token that ended while the request was arriving" {
@@ -168,7 +173,9 @@ test "no route serves a token that ended while the request was arriving" {
     troupe = add_troupe()
     _ = propose_rivals(troupe, add_duet(troupe))
     for (method, path) in member_routes() {
-      issuer = add_member(troupe.choreographer, "Issuer", "choreographer")
+      token = admin().post("/choreographers/{troupe.choreographer.id}/token", "").text_at("token")
+      owner = Person { id: troupe.choreographer.id, client: with_token("Owner", token) }
+      issuer = add_member(owner, "Issuer", "choreographer")
       thief = add_member(issuer, "Thief", "choreographer")
       _ = tasks.map_index(2, i => {
         if i == 0 {
@@ -176,7 +183,7 @@ test "no route serves a token that ended while the request was arriving" {
             == (method, path, 401)
         } else {
           wait(100ms)
-          end_token(how, troupe.choreographer, issuer, thief)
+          end_token(how, owner, issuer, thief)
         }
       })
     }
