@@ -1,9 +1,7 @@
 # Notes
 
 ## Open questions about the spec
-- **May a dancer see the other dancers' changes in their updates?** The ticket for `/my-updates` has each item as
-  `/versions/:number` gives it, but that would show a dancer where others go, against rule 7. So a dancer's
-  items have only their own `changes`, and are otherwise the same. Captains and choreographers get them whole.
+None.
 
 ## Rules that must always hold
 1. No two dancers in a routine are ever closer than its minimum spacing, on a count or between counts.
@@ -28,6 +26,8 @@
 16. A member's updates since a version are every later one that has a change for them, once and in order, and
     no other.
 17. Making their listed changes in turn, on their path as it was at that version, gives their path as it is now.
+18. Once the admin has signed a team out, none of its earlier tokens does anything, even in a change that had
+    already begun. No other team's token ends.
 
 ## Other rules
 The owner has settled these:
@@ -40,6 +40,7 @@ The owner has settled these:
 - The admin may issue any choreographer's token, even a leaver's, and so can enter any team.
 - Teams have no quotas.
 - A choreographer may replace another's token. The admin is then the way back in.
+- A dancer's updates have only their own changes.
 - Two of a plan's own `changes` for one dancer and count are merged or get `overlap`, and over 20,000 get
   `plan_too_large`, though placing gives 400 for both. Removing a placement that the routine lacks gets 400,
   even if one of the plan's revisions adds or removes it.
@@ -70,6 +71,7 @@ The builder chose these:
 - Any member can be placed, whatever their role. Only captains propose, since choreographers needn't.
 - Someone leaves by having their token revoked. Their name, placements and pending revisions stay.
 - A choreographer can't set their own role, though they'd keep their token. That gets `own_access` too.
+- A bad `sign_out` gets 400 before the choreographer is looked up, and so does one that's sent twice.
 - Revoking a member who has no token still ends the tokens that come from them.
 - A version's time is when its request began to wait for its turn, so order versions by their numbers.
 - Names have 1 to 100 characters and needn't be unique, and a note has up to 1,000.

@@ -91,7 +91,7 @@ Making those two changes on the path that he learned gives his path now. Next ti
 | Route | Who | What it does |
 |-|-|-|
 | `POST /teams` | admin | Adds a team and its first choreographer |
-| `POST /choreographers/:id/token` | admin | Issues or replaces a choreographer's token |
+| `POST /choreographers/:id/token?sign_out=` | admin | Issues or replaces a choreographer's token, and with `team`, ends all of the team's others |
 | `GET /me`, `GET /members` | any member | The caller, and their team |
 | `POST /members`, `PUT /members/:id/role` | choreographer | Adds a `dancer`, `captain` or `choreographer`, or changes their `role` |
 | `POST`, `DELETE /members/:id/token` | choreographer | Issues, replaces or revokes a token |
@@ -113,13 +113,15 @@ Making those two changes on the path that he learned gives his path now. Next ti
 
 A change places a dancer on a count, or with `"spot": null` removes that placement. A list comes in
 pages of up to 100 `items`: pass its `next` as `?after=`. A write that's sent again within a day, with
-the same `Idempotency-Key` header, isn't done twice, apart from issuing a token.
+the same `Idempotency-Key` header, isn't done twice, apart from issuing a token. **Replacing your own token can't
+be retried:** if that reply is lost, your old token has ended, and another choreographer or the admin has to issue one.
 
 ### Leaving, and handing a team over
 A token *comes from* the member who issued it, and from everyone that the token they used came from. That
 stays so when those earlier tokens are replaced, and holds when members replace their own. A token that
 the admin issues comes from nobody. **So does one issued before the server kept track of this,** so it
-won't end when its issuer leaves. After an upgrade, replace any that a leaver may have copied.
+won't end when its issuer leaves. Nobody can tell which tokens are that old, so after an upgrade from such a
+build, sign out each team that has any, once, as shown below.
 
 - Revoking a member's token also ends every token that comes from them.
 - So does changing their role from choreographer to another, but they keep their own token.
@@ -127,10 +129,32 @@ won't end when its issuer leaves. After an upgrade, replace any that a leaver ma
   in order of id. They keep their roles, placements and revisions, and can be issued new tokens.
 - Revoking or demoting that would end the caller's own token gets 409 `own_access`, and changes nothing.
 - Replacing a token ends only that one. A choreographer may replace another's. The admin is then the way
-  back in, by `POST /choreographers/:id/token`.
+  back in, by signing the team out.
 
 To hand a team over, the admin first issues the successor's token, by `POST /choreographers/:id/token`.
 With that, the successor revokes or demotes the leaver, and issues new tokens to those who were signed out.
+
+### Taking a team back
+Replacing a stolen token isn't enough, since the thief may have issued others. The admin's
+`POST /choreographers/:id/token?sign_out=team` issues that choreographer's token, and in the same step ends every
+other token in their team, whoever issued it, and whenever. Roles, placements and revisions stay. Any other
+`sign_out`, even an empty one, gets 400, and an id that isn't a choreographer's gets 404. Those end no token.
+
+To go on from the examples above, someone has Cho's token, and lets themselves in:
+
+```sh
+post $CHO /members '{"name": "Eve", "role": "choreographer"}'
+EVE=$(token $CHO /members/4)
+
+CHO=$(post $ADMIN_TOKEN '/choreographers/1/token?sign_out=team' | cut -d'"' -f4)
+get $EVE /me       # 401, as for Ann, Bo and Cho's earlier token
+get $CHO /members  # Eve is still a choreographer
+curl -s -X PUT 127.0.0.1:8080/members/4/role -H "Authorization: Bearer $CHO" --json '{"role": "dancer"}' -w '\n'
+ANN=$(token $CHO /members/2) BO=$(token $CHO /members/3)
+```
+
+**Check everyone's role before you issue new tokens.** The thief may have added members, or promoted some. If they
+demoted you, the admin has to use the id of someone who's still a choreographer, whose new token can restore your role.
 
 ### Stale revisions
 A revision's change *conflicts* if that dancer's placement on that count (a spot, or none) now differs both
@@ -293,6 +317,9 @@ final. No version is ever edited or deleted. [5, 12, 15]
 - Which tokens end when a member is revoked or demoted, and that the team keeps a choreographer who can
   sign in. Random requests are compared with a plain model, in src/leavers.tests. Removals race each other
   and new tokens, and every route refuses a token whose issuer is removed as its request arrives. [10, 11]
+- That signing a team out ends all of its earlier tokens, even those from older builds, and none of another
+  team's. It's in the same model, it races new tokens and other changes, and every route refuses a token whose
+  team is signed out as its request arrives. [18]
 - That no reply to a dancer depends on where others go or on a pending revision, and that none to another
   team depends on an approval. Each is played in two worlds that differ in just that. Timing isn't
   compared, and ids do give away some counts (see NOTES.md). [7]

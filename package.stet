@@ -6,7 +6,7 @@ limits src/main.stet
   may connect to $DATABASE_URL
 
   // One file says which rows a statement can reach. Plain SQL can reach any.
-  only src/access may use server/tables
+  only src/access may use server/tables, server/owned.owner_by_row_in
   only src/book may use src/access.Choreographer.positions
   only src/history may use src/access.Choreographer.versions, src/access.Choreographer.adopted
   nobody may use db.unchecked

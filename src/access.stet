@@ -217,6 +217,13 @@ pub fn all_choreographers(admin: Staff<Bearer>) -> sql.Writable<Members, sql.Eve
   Members.whole().for_staff(admin).where("role = {Role.choreographer}")
 }
 
+// Waits for the lock of this member's team, as its own changes do, and returns all of its members.
+pub fn lock_team_of(_admin: Staff<Bearer>, edit tx: Tx, id: Id<Members>) -> sql.Writable<Members> {
+  team = error.found(owned.owner_by_row_in(edit tx, Members.whole(), "id", id))
+  tx.lock(team)
+  Members.writable(team)
+}
+
 // ## What any member may reach
 
 pub fn Member.roster(self) -> sql.Rows<Members> { Members.readable(@team) }

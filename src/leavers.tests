@@ -5,7 +5,8 @@ import keys
 import random
 import sql
 import tasks
-import server/scenarios { Reply }
+import server/db
+import server/scenarios { Reply, wait }
 import server/test_db
 import ./main {
   Person, add_member, add_team, admin, fake_keys, with_old_rows, with_server, with_token,
@@ -264,9 +265,11 @@ test "a token that the admin issues outlasts a removal that races it" {
 
 // Each of the thief's requests is refused, or comes first and has its token ended.
 test "only the admin's new token works after a sign-out, however the thief's requests race it" {
+  has_no_token = each(false, true)
   with_server(() => {
     team = add_robbed_team()
     [a, _, p, q, x] = team else panic("there are five")
+    if has_no_token { expect signed_out(revoke(a, p)) == [p.id] }
     replies = simulate(only: [], () => tasks.map_index(4, i => match i {
       0 => sign_team_out(a)
       1 => issue(x, p)
@@ -297,6 +300,33 @@ test "a change that races a sign-out is never made after the admin has been answ
     }))
 
     expect seen == [5, 401] or seen == [6, 201]
+  })
+}
+
+// The thief's request is held up in the database, after their own token's last check. It's for a
+// member who has no token yet, so a sign-out that didn't wait for it would pass them over.
+test "a sign-out ends a token whose issuing had already begun" {
+  with_server(() => {
+    [a, _, p, _, x] = add_robbed_team() else panic("there are five")
+    expect signed_out(revoke(a, p)) == [p.id]
+    replies = tasks.map_index(3, i => {
+      wait(100ms * i)
+      if i > 0 {
+        return some(if i == 1 { issue(x, p) } else { sign_team_out(a) })
+      }
+
+      with db.Pool = db.new_pool(), db.Db = test_db.of_scene() {
+        db.transaction_no_retry(tx => {
+          _ = tx.execute_and_count("update member set name = name where id = {p.id}")
+          wait(1s)
+        })
+      }
+
+      none
+    })
+
+    [none, some(stolen), some(issued)] = replies else panic("two were sent")
+    expect statuses([holding(p, stolen), holding(a, issued)]) == [401, 200]
   })
 }
 

@@ -24,9 +24,27 @@ fn add_team(admin: Staff<Bearer>, edit tx: Tx, new: NewTeam) -> Created<AddedTea
   Created(AddedTeam { choreographer_id: first.id })
 }
 
+type SignOut = | team
+SignOut is Json
+
+data Issuing { sign_out: SignOut? = none }
+Issuing is http.Query { null_is_none = false }
+
 // This gives a team's first choreographer their token, or replaces one that's lost. It comes from
 // nobody, so its holder can take the team over from any other choreographer.
-fn replace_token(admin: Staff<Bearer>, edit tx: Tx, id: Id<Members>) -> http.Response {
+fn replace_token(
+  admin: Staff<Bearer>,
+  edit tx: Tx,
+  id: Id<Members>,
+  asked: Issuing,
+) -> http.Response {
+  // With the team's lock, each of its changes has been made by now, or will find its token ended.
+  // If the member isn't a choreographer, the 404 below rolls this back.
+  if asked.sign_out is some(:team) {
+    roster = access.lock_team_of(admin, edit tx, id)
+    tx.execute("update {roster} set token_hash = null where token_hash is not null")
+  }
+
   token = auth.new_token()
   tx.must_change("""
     update {access.all_choreographers(admin)}
