@@ -5,7 +5,7 @@ import tasks
 import server/scenarios { Reply }
 import ./main {
   Person, Troupe, admin, removal, with_old_rows, with_token, add_member, add_troupe, at, chart,
-  decide, fake_keys, own_path, place, post_routine, propose, status_of, with_server,
+  decide, fake_keys, own_path, place, plan, post_routine, propose, status_of, with_server,
 }
 
 with scenarios
@@ -136,23 +136,92 @@ test "approval's other refusals come before stale, with or without overwrite" {
   })
 }
 
-const earlier_revision: Sql = """
+// ## Revisions from before baselines were kept
+
+// As in a Solo, P goes to (100, 0) on count 8 at version 1. Revision 1 changes that, and adds count
+// 16. Revision 2 removes it.
+const earlier_revisions: Sql = """
   insert into team (name) values ('Comets');
-  insert into member (team_id, name, role) values (1, 'Cho', 'choreographer'), (1, 'Cap', 'captain');
-  insert into routine (team_id, name, tempo, min_spacing, top_speed) values (1, 'Solo', 120, 50, 300);
+  insert into member (team_id, name, role)
+  values (1, 'Cho', 'choreographer'), (1, 'Cap', 'captain'), (1, 'P', 'dancer'), (1, 'Q', 'dancer');
+  insert into routine (team_id, name, tempo, min_spacing, top_speed, version)
+  values (1, 'Solo', 120, 50, 300, 1);
+  insert into dancer_position (team_id, routine_id, dancer_id, count, x, y)
+  values (1, 1, 3, 0, 0, 0), (1, 1, 3, 8, 100, 0);
   insert into revision (team_id, routine_id, note, proposed_by, changes)
-  values (1, 1, '', 2, '[\{"dancer_id":1,"count":8,"spot":\{"x":200,"y":0}}]')
+  values (1, 1, '', 2, '[\{"dancer_id":3,"count":8,"spot":\{"x":200,"y":0}},
+      \{"dancer_id":3,"count":16,"spot":\{"x":200,"y":100}}]'),
+    (1, 1, '', 2, '[\{"dancer_id":3,"count":8,"spot":null}]')
   """
 
-test "a revision from before baselines were kept is never stale" {
-  with_old_rows(earlier_revision, () => {
+fn with_earlier(revision: Int, scene: fn(Solo)) {
+  with_old_rows(earlier_revisions, () => {
     token = admin().post("/choreographers/1/token", "").text_at("token")
     choreographer = Person { id: 1, client: with_token("Cho", token) }
-    expect place(choreographer, 1, [at(choreographer, 8, 0, 300)]).status() == 200
-    expect decide(choreographer, 1, "approve").status() == 200
-    expect own_path(choreographer, 1) == `[{"count":8,"x":200,"y":0}]`
+    [captain, ann, bo] = [2, 3, 4].map(id => {
+      issued = choreographer.client.post("/members/{id}/token", "")
+      Person { id, client: with_token("member {id}", issued.text_at("token")) }
+    }) else panic("there are three")
+
+    scene(Solo { troupe: Troupe { choreographer, captain, ann, bo }, routine: 1, revision })
   })
 }
+
+test "an old revision doesn't discard a newer placement, unless that's asked for" {
+  with_earlier(1, solo => {
+    Troupe { choreographer, captain, ann, .. } = solo.troupe
+    solo.make([at(ann, 8, 0, 100)])
+    conflicts = `[{"dancer_id":3,"count":8,"was":null,"now":{"x":0,"y":100},`
+      + `"proposed":{"x":200,"y":0}},`
+      + `{"dancer_id":3,"count":16,"was":null,"now":null,"proposed":{"x":200,"y":100}}]`
+    in_plan = conflicts.replace(`{"dancer_id"`, `{"revision_id":1,"dancer_id"`)
+
+    tried = captain.client.post("/routines/1/trial", plan([1]))
+    adopted = choreographer.client.post("/routines/1/adopt", plan([1]))
+    for (refused, listed) in [(solo.approve(), conflicts), (adopted, in_plan)] {
+      expect refused.status() == 409 and refused.text_at("code") == "stale"
+      expect refused.int_at("version") == 2 and refused.json_at("conflicts") == listed
+    }
+
+    expect tried.json_at("hazards") == "[]" and tried.json_at("conflicts") == in_plan
+    expect status_of(solo.troupe, 1) == "pending"
+
+    expect solo.approve("?overwrite=2").status() == 200
+    expect ann.client.get("/routines/1").int_at("version") == 3
+    expect own_path(ann, 1)
+      == `[{"count":0,"x":0,"y":0},{"count":8,"x":200,"y":0},{"count":16,"x":200,"y":100}]`
+  })
+}
+
+test "an old removal is stale until its placement has gone" {
+  with_earlier(2, solo => {
+    refused = solo.approve()
+    expect refused.text_at("code") == "stale" and refused.int_at("version") == 1
+    expect refused.json_at("conflicts")
+      == `[{"dancer_id":3,"count":8,"was":null,"now":{"x":100,"y":0},"proposed":null}]`
+
+    solo.make([removal(solo.troupe.ann, 8)])
+    expect solo.approve().status() == 200
+  })
+}
+
+test "an old revision isn't stale once it has all been placed, and nor is a new one like it" {
+  is_proposed_again = each(false, true)
+  with_earlier(1, solo => {
+    Troupe { choreographer, captain, ann, .. } = solo.troupe
+    same = [at(ann, 8, 200, 0), at(ann, 16, 200, 100)]
+    if is_proposed_again {
+      expect decide(choreographer, propose(captain, 1, same).int_at("id"), "approve").status()
+        == 200
+    } else {
+      solo.make(same)
+    }
+
+    expect solo.approve().status() == 200
+  })
+}
+
+// ## Requests that arrive together
 
 // The approval either comes first, or is stale. The newer work may itself be an approval.
 test "an approval that goes stale as it arrives never discards the newer placement" {
