@@ -1,7 +1,7 @@
 // Which of a revision's changes would discard work that was done after it was proposed.
 import json { Json }
-import ./charts { Change, Chart, is_placed_after }
-import ./paths { Count, Mark, Spot }
+import ./charts { Change, Chart }
+import ./paths { Count, Spot }
 
 // For each of a revision's changes, in order, the placement that was there when it was proposed.
 pub type Baseline = distinct List<Spot?>
@@ -37,27 +37,4 @@ pub fn find(changes: [Change], baseline: Baseline, current: Chart) -> List<Confl
   }
 
   found.sorted_by(conflict => (conflict.dancer_id, conflict.count))
-}
-
-// This says nothing of how a conflict is defined: if none is found, then whatever was placed or
-// removed since the proposal stays that way once the changes are made.
-pub proof fn newer_work_is_kept(
-  changes: [Change],
-  proposed_on: Chart,
-  current: Chart,
-  dancer_id: Int,
-  mark: Mark,
-) {
-  require find(changes, baseline_of(changes, proposed_on), current).is_empty()
-  require current.places(dancer_id, mark) != proposed_on.places(dancer_id, mark)
-  claim is_placed_after(current, changes, dancer_id, mark) == current.places(dancer_id, mark)
-
-  // A change to this placement asks for what's there now, or it would have been a conflict.
-  (was, now) = (proposed_on.spot_of(dancer_id, mark.count), current.spot_of(dancer_id, mark.count))
-  found = find(changes, baseline_of(changes, proposed_on), current)
-  prove every change in changes {
-    if change.dancer_id == dancer_id and change.count == mark.count { change.spot == now }
-  } by {
-    prove not found.has(Conflict { dancer_id, count: mark.count, was, now, proposed: change.spot })
-  }
 }

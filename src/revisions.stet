@@ -11,9 +11,10 @@ import server/verbs { Verbs }
 import ./access { Bearer, Captain, Choreographer, Lead, Member, Members, Revisions, Routines }
 import ./book
 import ./changes { SentChanges, StoredChanges }
-import ./charts { Chart }
+import ./charts { Chart, is_placed_after }
 import ./conflicts { Baseline, Conflict }
 import ./members { Paging }
+import ./paths { Mark }
 import ./refusals
 import ./routines
 
@@ -121,6 +122,35 @@ pub fn StoredRevision.conflicts_with(self, current: Chart) -> List<Conflict> {
   conflicts.find(changes.from_store(@changes), baseline.value, current)
 }
 
+// This says nothing of how a conflict is defined: if a revision has none, then whatever was placed
+// or removed since it was proposed stays that way once its changes are made. One with no baseline
+// may have been proposed on any chart at all.
+pub proof fn newer_work_is_kept(
+  revision: StoredRevision,
+  proposed_on: Chart,
+  current: Chart,
+  dancer_id: Int,
+  mark: Mark,
+) {
+  spec proposed = changes.from_store(revision.changes)
+  require if revision.baseline is some(baseline) {
+    baseline.value == conflicts.baseline_of(proposed, proposed_on)
+  }
+  require revision.conflicts_with(current).is_empty()
+  require current.places(dancer_id, mark) != proposed_on.places(dancer_id, mark)
+  claim is_placed_after(current, proposed, dancer_id, mark) == current.places(dancer_id, mark)
+
+  // A change to this placement asks for what's there now, or it would have been a conflict.
+  now = current.spot_of(dancer_id, mark.count)
+  was = if revision.baseline is none { none } else { proposed_on.spot_of(dancer_id, mark.count) }
+  found = revision.conflicts_with(current)
+  prove every change in proposed {
+    if change.dancer_id == dancer_id and change.count == mark.count { change.spot == now }
+  } by {
+    prove not found.has(Conflict { dancer_id, count: mark.count, was, now, proposed: change.spot })
+  }
+}
+
 pub fn require_pending(status: Status) {
   if status is not :pending {
     fail error.conflict("That revision is no longer pending.", code: "not_pending")
@@ -170,14 +200,8 @@ fn approve(caller: Choreographer, edit tx: Tx, id: Id<Revisions>, approval: Appr
   // Nothing that conflicts is replaced, unless that was asked for on the routine's present version.
   claim before book.revise(_, _, target, chart, _, made, _) {
     last find_pending returned pending
-      and if pending.baseline is some(baseline) {
-        approval.may_overwrite(target.version)
-          or (last conflicts.find(compared, was, now) returned found
-            and compared == made
-            and was == baseline.value
-            and identical(now, chart)
-            and found.is_empty())
-      }
+      and made == changes.from_store(pending.changes)
+      and (approval.may_overwrite(target.version) or pending.conflicts_with(chart).is_empty())
   }
 
   pending = find_pending(caller.lead(), edit tx, id)

@@ -3,6 +3,7 @@
 import json
 import keys
 import random
+import server/db
 import server/scenarios { Reply }
 import server/test_db
 import ./main {
@@ -21,14 +22,19 @@ data ModelRevision {
   id: Int,
   routine: Int,
   by: Int,
-  proposed_on: Floor,
+  proposed_on: Floor?,  // It isn't known for one that an older build stored.
   edits: List<Edit>,
   status: Text,
 }
 
 // How many routines and counts the requests are spread over, and how many plans there are for every
-// 24 other requests.
-data Spread { routines: Int = 3, counts: Int = model.last_count + 1, plans: Int = 0 }
+// 24 other requests. `has_old` has half of the revisions stored as an older build did.
+data Spread {
+  routines: Int = 3,
+  counts: Int = model.last_count + 1,
+  plans: Int = 0,
+  has_old: Bool = false,
+}
 
 // A team, and what the server should hold for it. A revision's `routine` is an index.
 type Season {
@@ -154,6 +160,27 @@ fn Season.send_edits(edit self, routine: Int, is_proposal: Bool) -> Text {
   verdict
 }
 
+// Adds a revision as a build did that kept no record of what it was proposed against.
+fn Season.store_old_revision(edit self, routine: Int) -> Text {
+  (before, edits, by) = (@floor(routine), @draw_edits(routine), @troupe.captain.id)
+  if not before.makes_sense(edits) { return "senseless" }
+  if before.edited(edits).refusal() is some(code) { return code }
+
+  listed = "[{as_json(edits).join(",")}]"
+  with db.Pool = db.new_pool(), db.Db = test_db.of_scene() {
+    id = db.execute_one<Int>("""
+      insert into revision (team_id, routine_id, note, changes, proposed_by)
+      select team_id, id, '', {listed}::text::jsonb, {by}
+      from routine where id = {@routines[routine].id} returning id
+      """)
+      else panic("the routine is there")
+
+    @revisions.push(ModelRevision { id, routine, by, proposed_on: none, edits, status: "pending" })
+  }
+
+  "ok"
+}
+
 fn Season.draw_limits(edit self, routine: Int) -> Floor {
   Floor {
     ..@floor(routine),
@@ -180,8 +207,11 @@ fn spot_json(spot: (Int, Int)?) -> Text {
 // Each conflict that the revision has on this floor, as JSON.
 fn ModelRevision.conflicts(self, floor: Floor) -> List<Text> {
   @edits.sorted_by(it => (it.dancer, it.count)).filter_map(it => {
-    (was, now) = (@proposed_on.spot(it.dancer, it.count), floor.spot(it.dancer, it.count))
-    if now == was or now == it.spot { return none }
+    now = floor.spot(it.dancer, it.count)
+    if now == it.spot { return none }
+
+    was = if @proposed_on is some(known) { known.spot(it.dancer, it.count) } else { none }
+    if @proposed_on is not none and now == was { return none }
     some(
       json.object()
         .put("dancer_id", it.dancer)
@@ -364,6 +394,7 @@ fn Season.step(edit self) -> Text {
   routine = @rng.below(@spread.routines)
   match @rng.below(24 + @spread.plans) {
     0..=5 => "place {@send_edits(routine, is_proposal: false)}"
+    6..=10 if @spread.has_old => "store {@store_old_revision(routine)}"
     6..=15 => "propose {@send_edits(routine, is_proposal: true)}"
     16..=18 => "limits {@send_limits(routine)}"
     19..=21 => "approve {@send_decision("approve", "approved")}"
@@ -563,4 +594,10 @@ test "a long season of plans agrees with the model, and has every kind of outcom
       expect (verdict, outcomes.has("plan {verdict}")) == (verdict, true)
     }
   })
+}
+
+test "old revisions among new ones are approved, tried and adopted as the model says" (seed: u64) {
+  set_time_limit(5m)
+  spread = Spread { routines: 1, counts: 2, plans: 6, has_old: true }
+  with_server(() => _ = play_season(seed, 40, spread))
 }
