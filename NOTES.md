@@ -17,7 +17,8 @@ None.
     anything, even in a change that had already begun.
 11. No revoking or demoting, even two at once, leaves a team without a choreographer who can sign in.
 12. Approval never overwrites a conflicting placement unless the choreographer asked for that on the
-    routine's present version, even when requests arrive together. Nor does adoption.
+    routine's present version, however old the revision is, and even when requests arrive together. Nor does
+    adoption.
 13. A trial changes nothing, invents no hazard, and leaves none out, up to its 1,000.
 14. While the routine and the revisions stay as they were, a plain adoption of a tried plan succeeds just when
     the trial listed no hazard and no conflict.

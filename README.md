@@ -167,7 +167,11 @@ a 409, after any other refusal. Nothing changes, and the revision stays pending:
 
 That lists every conflict, by dancer id and then count. `POST /revisions/:id/approve?overwrite=2` approves
 despite them, if 2 is still the routine's `version`. With any other version it's a plain approval, and
-anything but a whole number gets 400. A revision proposed before the server checked this has no conflicts.
+anything but a whole number gets 400.
+
+If a revision was proposed before the server checked for conflicts, what it was proposed against isn't known. So
+**each of its changes conflicts unless the placement (a spot, or none) is already what it asks for,** and the
+conflict's `was` is null. That goes for approval, trials and adoption, and `?overwrite=` works as usual.
 
 ### Plans
 A *plan* is `{"revisions": [ids], "changes": [...], "limits": {...}}`: pending revisions, further changes,
@@ -243,7 +247,7 @@ The numbers in brackets are those of the rules in NOTES.md.
 - Making only one dancer's changes gives them the same path as making everyone's. That their updates have
   those changes is only tested. [17]
 - The search for conflicts finds every change that conflicts, and no other. If it finds none, the revision
-  undoes nothing that was placed or removed since it was proposed. [12]
+  undoes nothing that was placed or removed since it was proposed, even if it's from an older build. [12]
 - The dancers that a revision is said to move are just those who'd be somewhere else at some instant,
   or would join or leave the routine.
 - A chart that's built from the database's rows has just their placements. The rows that are picked to be
@@ -260,8 +264,8 @@ The numbers in brackets are those of the rules in NOTES.md.
 - Adoption makes every change of the plan's revisions, every further change that was sent, and no other,
   before it marks any revision approved. [15]
 - Approval and adoption only make a revision's conflicting change if `overwrite` is the routine's present
-  version. This relies on the revision's record of what the placements were, and one from an older build has
-  none. That each new proposal stores that record is only tested. [12]
+  version. If a revision has a record of what the placements were, this relies on it. That each new proposal
+  stores that record is only tested. [12]
 - A trial lists no hazard just when the plan that it tries is safe. That it tries the plan that was sent, and
   lists its conflicts, is only tested. [13, 14]
 - A page of updates that has several versions has no more than 20,000 changes.

@@ -14,24 +14,29 @@ pub fn baseline_of(changes: [Change], chart: Chart) -> Baseline {
 pub data Conflict { dancer_id: Int, count: Count, was: Spot?, now: Spot?, proposed: Spot? }
 pub Conflict is Json { writes_null = true }
 
-// Returns all of the conflicts, by dancer and then count.
-pub fn find(changes: [Change], baseline: Baseline, current: Chart) -> List<Conflict> {
-  require baseline.value.size == changes.size
+// Returns all of the conflicts, by dancer and then count. With no baseline, any placement may be
+// newer than the revision, so each change that would alter one conflicts.
+pub fn find(changes: [Change], baseline: Baseline?, current: Chart) -> List<Conflict> {
+  require if baseline is some(known) { known.value.size == changes.size }
   claim every it: Conflict {
     result.has(it)
-      == (it.now != it.was
-        and it.now != it.proposed
+      == (it.now != it.proposed
         and it.now == current.spot_of(it.dancer_id, it.count)
         and any i, change in changes {
           change == Change { dancer_id: it.dancer_id, count: it.count, spot: it.proposed }
-            and it.was == baseline.value[i]
+            and if baseline is some(known) {
+              it.was == known.value[i] and it.now != it.was
+            } else {
+              it.was is none
+            }
         })
   }
 
   var found = List<Conflict>()
   for i, Change { dancer_id, count, spot: proposed } in changes {
-    (was, now) = (baseline.value[i], current.spot_of(dancer_id, count))
-    if now != was and now != proposed {
+    was = if baseline is some(known) { known.value[i] } else { none }
+    now = current.spot_of(dancer_id, count)
+    if (baseline is none or now != was) and now != proposed {
       found.push(Conflict { dancer_id, count, was, now, proposed })
     }
   }

@@ -113,13 +113,11 @@ fn show_revision(caller: Lead, edit tx: Tx, id: Id<Revisions>) -> WholeRevision 
 pub data StoredRevision is Row {
   revision: Revision,
   changes: StoredChanges,
-  baseline: json.AsText<Baseline>?,
+  baseline: json.AsText<Baseline>?,  // none if it was proposed before these were kept
 }
 
-// One that was proposed before baselines were kept has no conflicts.
 pub fn StoredRevision.conflicts_with(self, current: Chart) -> List<Conflict> {
-  baseline = @baseline else return []
-  conflicts.find(changes.from_store(@changes), baseline.value, current)
+  conflicts.find(changes.from_store(@changes), @baseline?.value, current)
 }
 
 // This says nothing of how a conflict is defined: if a revision has none, then whatever was placed
@@ -133,11 +131,14 @@ pub proof fn newer_work_is_kept(
   mark: Mark,
 ) {
   spec proposed = changes.from_store(revision.changes)
+
   require if revision.baseline is some(baseline) {
     baseline.value == conflicts.baseline_of(proposed, proposed_on)
   }
+
   require revision.conflicts_with(current).is_empty()
   require current.places(dancer_id, mark) != proposed_on.places(dancer_id, mark)
+
   claim is_placed_after(current, proposed, dancer_id, mark) == current.places(dancer_id, mark)
 
   // A change to this placement asks for what's there now, or it would have been a conflict.
