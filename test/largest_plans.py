@@ -5,14 +5,7 @@ import signal
 import time
 from concurrent.futures import ThreadPoolExecutor
 
-from servers import RUNNING, add_routine, at, call, placements_of, run, wandering
-
-
-def try_in_time(captain, routine, plan):
-    began = time.monotonic()
-    trial = call(200, captain, "POST", f"{routine}/trial", plan)
-    assert time.monotonic() - began < 10
-    return trial
+from servers import RUNNING, add_routine, at, call, placements_of, run, try_in_time, wandering
 
 
 def pile_ups(choreographer, captain, dancers):

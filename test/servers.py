@@ -36,6 +36,13 @@ def call(status, token, method, path, body=None):
     return reply
 
 
+def try_in_time(captain, routine, plan):
+    began = time.monotonic()
+    trial = call(200, captain, "POST", f"{routine}/trial", plan)
+    assert time.monotonic() - began < 10
+    return trial
+
+
 def wait_until_listening(port):
     for _ in range(300):
         try:
@@ -63,6 +70,14 @@ def wandering(dancers, seed):
            i % 15 * 1300 - 9700 + rng.randrange(1200), i // 15 * 1300 - 9700 + rng.randrange(1200))
         for i, dancer in enumerate(dancers) for step in range(50)
     ]}
+
+
+def grazing(dancers):
+    """One dancer only just grazes 199 others on each of 9,800 moves. That's two million spells, which
+    are each too brief to be named to a thousandth of a count."""
+    darting = [at(dancers[0], count, *[(-10_000, 0), (10_000, 1)][count % 2]) for count in range(9_801)]
+    standing = [at(dancer, 0, -10_000, 1) for dancer in dancers[1:200]]
+    return {"changes": darting + standing, "limits": {"min_spacing": 1}}
 
 
 def placements_of(captain, routine):
