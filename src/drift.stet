@@ -94,13 +94,33 @@ pub fn Drift.is_inside_on(self, count: Count) -> Bool {
   x * x + y * y < i128(@radius) * @radius
 }
 
+// The point's squared distance from the origin, multiplied by per².
+spec fn Drift.squared_length(self, t: Time) -> Int {
+  (x, y) = (@x * t.per + @dx * t.ticks, @y * t.per + @dy * t.ticks)
+  x * x + y * y
+}
+
 // An exact squared distance, of over / under.
 pub data Square { over: Integer, under: Integer }
 
-// How far the point is from the origin, once every length is divided by the scale.
+// How far the point is from the origin, once every length is divided by the scale. The time is one
+// that `find_inside` gives: a count, or when the point is nearest of all.
 pub fn Drift.square_at(self, at: Instant, scale: Int) -> Square {
-  (x, y) = (@x * at.per + @dx * at.ticks, @y * at.per + @dy * at.ticks)
-  Square { over: product(x, x).add(product(y, y)), under: product(scale * at.per, scale * at.per) }
+  require at.per == 1
+    or (at.per == @dx * @dx + @dy * @dy and at.ticks == -(i128(@x) * @dx + i128(@y) * @dy))
+  claim if scale > 0 { result.under.value() > 0 }
+  claim result.over.value() * (scale * at.per) * (scale * at.per)
+    == result.under.value() * @squared_length(at.time())
+
+  under = Integer.from_i128(at.per * scale * scale)
+  if at.per == 1 {
+    (x, y) = (@x + @dx * at.ticks, @y + @dy * at.ticks)
+    return Square { over: Integer.from_i128(x * x + y * y), under }
+  }
+
+  // It's then the distance to the point's whole line, which takes far smaller numbers.
+  cross = i128(@x) * @dy - i128(@y) * @dx
+  Square { over: product(cross, cross), under }
 }
 
 pub fn Square.is_less_than(self, other: Square) -> Bool {
@@ -134,11 +154,23 @@ fn Drift.is_inside_at(self, ticks: Int, per: Scale) -> Bool {
 
   (x, y) = (i128(@x) * per + i128(@dx) * ticks, i128(@y) * per + i128(@dy) * ticks)
   radius = i128(@radius) * per
+  if Narrow.of(x) is some(a) and Narrow.of(y) is some(b) and Narrow.of(radius) is some(r) {
+    return i128(a) * a + i128(b) * b < i128(r) * r
+  }
+
   product(x, x).add(product(y, y)).compare(product(radius, radius)) < 0
 }
 
+// A trial can make millions of these products, and most don't need big integers, which are slow.
+// Two products of narrow numbers add up within an i128.
+type Narrow = Int where -0x7fff_ffff_ffff_ffff <= it
+
 fn product(first: i128, second: i128) -> Integer {
   claim result.value() == first * second
+
+  if Narrow.of(first) is some(a) and Narrow.of(second) is some(b) {
+    return Integer.from_i128(i128(a) * b)
+  }
 
   Integer.from_i128(first).mul(Integer.from_i128(second))
 }
