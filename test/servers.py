@@ -6,6 +6,7 @@ import subprocess
 import time
 import urllib.error
 import urllib.request
+from concurrent.futures import ThreadPoolExecutor
 
 ADMIN = "the-admin-token-for-this-script"
 PORTS = [int(os.environ["PORT"]), int(os.environ["PORT"]) + 1]
@@ -13,18 +14,28 @@ HTTP = urllib.request.build_opener(urllib.request.ProxyHandler({}))
 RUNNING = []
 
 
-def send(token, method, path, body=None, server=0):
+def encode(body):
+    return None if body is None else json.dumps(body, indent=4).encode()
+
+
+def exchange(token, method, path, data, server=0):
+    """Returns the reply's status, headers and body."""
     request = urllib.request.Request(
         f"http://127.0.0.1:{PORTS[server]}{path}",
-        data=None if body is None else json.dumps(body, indent=4).encode(),
+        data=data,
         method=method,
         headers={"authorization": f"Bearer {token}", "content-type": "application/json"},
     )
     try:
         with HTTP.open(request, timeout=60) as response:
-            return response.status, json.loads(response.read())
+            return response.status, response.headers, response.read()
     except urllib.error.HTTPError as response:
-        return response.code, json.loads(response.read())
+        return response.code, response.headers, response.read()
+
+
+def send(token, method, path, body=None, server=0):
+    status, _, reply = exchange(token, method, path, encode(body), server)
+    return status, json.loads(reply)
 
 
 def call(status, token, method, path, body=None):
@@ -80,12 +91,43 @@ def grazing(dancers):
     return {"changes": darting + standing, "limits": {"min_spacing": 1}}
 
 
+def flood(tokens, routine, plan):
+    """Sends 100 of one trial at once, and returns the status and body that those served all got.
+    Meanwhile each of another team's small requests has to be answered within three seconds."""
+    neighbor, _, (dancer, *_) = add_team(size=1)
+    theirs, data, slowest = add_routine(neighbor), encode(plan), 0
+    with ThreadPoolExecutor(100) as pool:
+        trials = [pool.submit(exchange, tokens[i % len(tokens)], "POST", f"{routine}/trial", data)
+                  for i in range(100)]
+        while not all(trial.done() for trial in trials):
+            for method, path, body in [
+                ("POST", "placements", {"changes": [at(dancer, 0, 0, 0)]}),
+                ("GET", "my-path", None),
+                ("POST", "trial", {}),
+            ]:
+                began = time.monotonic()
+                call(200, neighbor, method, f"{theirs}/{path}", body)
+                slowest = max(slowest, time.monotonic() - began)
+                assert slowest < 3, f"another team's {path} took {slowest:.1f} s"
+            time.sleep(0.05)
+
+    served = []
+    for status, headers, body in (trial.result() for trial in trials):
+        if status in [429, 503]:
+            assert int(headers["retry-after"]) > 0
+        else:
+            served.append((status, body))
+    print(f"{len(served)} trials were served, and another team waited up to {slowest:.2f} s")
+    assert len(set(served)) == 1, [(status, body[:200]) for status, body in set(served)]
+    return served[0][0], json.loads(served[0][1])
+
+
 def placements_of(captain, routine):
     paths = call(200, captain, "GET", f"{routine}/chart")["paths"]
     return [at(path["dancer"]["id"], **mark) for path in paths for mark in path["placements"]]
 
 
-def add_team():
+def add_team(size=201):
     team = call(201, ADMIN, "POST", "/teams", {"name": "Comets", "choreographer": "Cho"})
     token_path = f"/choreographers/{team['choreographer_id']}/token"
     choreographer = call(201, ADMIN, "POST", token_path)["token"]
@@ -94,7 +136,7 @@ def add_team():
         return call(201, choreographer, "POST", "/members", {"name": name, "role": role})["id"]
 
     captain = call(201, choreographer, "POST", f"/members/{add('Cap', 'captain')}/token")["token"]
-    return choreographer, captain, [add(f"Dancer {i}", "dancer") for i in range(201)]
+    return choreographer, captain, [add(f"Dancer {i}", "dancer") for i in range(size)]
 
 
 def run(*scenes):
