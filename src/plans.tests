@@ -341,6 +341,18 @@ test "a plan only reaches its own team's routine, and that routine's pending rev
 
 // ## Races and failures
 
+test "small trials that arrive together are all answered" {
+  size = each(20, 100)
+  with_server(() => {
+    stage = Stage()
+    Stage { p, q, .. } = stage
+    near = plan([], [at(p, 0, 0, 0), at(q, 0, 30, 0)])
+    for tried in tasks.map_index(size, _ => stage.trial(near)) {
+      expect tried.status() == 200 and spells_in(tried) == [(p.id, q.id, 0.0, 30.0)]
+    }
+  })
+}
+
 type Rival = adoption | approval | decline | withdrawal
 
 test "an adoption that races a decision on one of its revisions is made whole or not at all" {
