@@ -29,6 +29,7 @@ None.
 17. Making their listed changes in turn, on their path as it was at that version, gives their path as it is now.
 18. Once the admin has signed a team out, none of its earlier tokens does anything, even in a change that had
     already begun. No other team's token ends.
+19. Another team's trials don't keep a team's requests from working.
 
 ## Other rules
 The owner has settled these:
@@ -39,7 +40,7 @@ The owner has settled these:
 - "All routines" means one team's. Someone who works with two teams has two tokens.
 - Ids may be numbered across teams, so the gaps in a team's show how many rows the others have added.
 - The admin may issue any choreographer's token, even a leaver's, and so can enter any team.
-- Teams have no quotas.
+- Teams have no quotas, apart from their trials taking turns.
 - A choreographer may replace another's token. The admin is then the way back in.
 - A dancer's updates have only their own changes.
 - Two of a plan's own `changes` for one dancer and count are merged or get `overlap`, and over 20,000 get
@@ -68,6 +69,8 @@ The builder chose these:
 - What an update shows goes by the caller's role now, and not their role when the version was made.
 - A page of updates ends before the version that would take it over 20,000 changes. Only those that the caller
   is shown count, so where a dancer's page ends says nothing of the others.
+- A trial gets 401 and 403 before it waits for its turn, and its other refusals after, so `busy` can come before
+  those. It's tried on the routine as it is at its turn, and the token and role are checked again then.
 - A bad `since` gets 400 before the routine is looked up.
 - Any member can be placed, whatever their role. Only captains propose, since choreographers needn't.
 - Someone leaves by having their token revoked. Their name, placements and pending revisions stay.

@@ -215,15 +215,24 @@ All numbers that you send are whole. Counts run from 0 to 10,000, and `x` and `y
 the middle of the floor, from -10,000 to 10,000. `tempo` is counts a minute, from 1 to 1,000.
 `min_spacing` is in centimeters and `top_speed` in centimeters a second, each from 1 to 10,000. A routine
 holds up to 200 dancers and 10,000 placements. A request may have 20,000 changes, in up to 4 MB, which is
-enough to replace all of those. That takes about a second, and so does a trial of a full routine in which
-everyone collides.
+enough to replace all of those.
 
 A new name for a team, a member or a routine gets 400 if it's only spaces, tabs or line breaks. Other names
 are kept as sent, and blank ones that are already stored still read.
 
-Teams have no quotas, so one team's heavy requests can slow the others, and it can fill the disk. With 100
-pending revisions of 10,000 changes each, 40 requests at once for `/pending-moves` held another team up
-for 8 seconds. The slowest such page that we've found takes about 12 seconds alone.
+### Heavy requests
+**The times here are for the release build,** on four cores, unless they say otherwise. `stet run` makes the
+development build, which can be five times slower.
+
+Replacing all of a full routine's placements takes under a second. Sent alone, any trial within the limits is answered
+within ten seconds, in either build. The slowest that we've found takes under a second, or about 3 in development.
+
+A team's trials take turns, one at a time on each copy of the server, so they don't hold up other teams. One that has
+waited 10 seconds for its turn gets 429 `busy`, and a server that's overloaded may answer 503. Both have `Retry-After`.
+
+Teams have no other quotas, so **heavy requests that are sent together can fail or time out,** and can slow other
+teams. A team can also fill the disk. With 100 pending revisions of 10,000 changes each, 40 requests at once for
+`/pending-moves` held another team up for 7 seconds. The slowest such page that we've found takes 6 seconds alone.
 
 `/my-updates` searches the versions after `since`. With 1,000 of them, of 20,000 changes each, a page takes
 about a second, or 4 seconds for someone who's in none of them.
@@ -266,8 +275,8 @@ The numbers in brackets are those of the rules in NOTES.md.
 - Approval and adoption only make a revision's conflicting change if `overwrite` is the routine's present
   version. If a revision has a record of what the placements were, this relies on it. That each new proposal
   stores that record is only tested. [12]
-- A trial lists no hazard just when the plan that it tries is safe. That it tries the plan that was sent, and
-  lists its conflicts, is only tested. [13, 14]
+- A trial searches the chart that adopting its plan would save, and lists no hazard just when that's safe. That it
+  tries the plan that was sent, lists its conflicts, and replies with that list is only tested. [13, 14]
 - A page of updates that has several versions has no more than 20,000 changes.
 
 **Where the proofs stop.** They say what's true of a change if it's saved. These are only tested:
@@ -323,11 +332,13 @@ final. No version is ever edited or deleted. [5, 12, 15]
   and new tokens, and every route refuses a token whose issuer is removed as its request arrives. [10, 11]
 - That signing a team out ends all of its earlier tokens, even those from older builds, and none of another
   team's. It's in the same model, it races new tokens and other changes, and every route refuses a token whose
-  team is signed out as its request arrives. [18]
+  team is signed out as its request arrives. So does a trial that's waiting for its turn. [18]
+- That another team's small requests are answered within three seconds while one team sends 100 heavy trials at
+  once, and that small trials which arrive together are all answered. [19]
 - That no reply to a dancer depends on where others go or on a pending revision, and that none to another
   team depends on an approval. Each is played in two worlds that differ in just that. Timing isn't
   compared, and ids do give away some counts (see NOTES.md). [7]
 - That blank names are refused, and that tokens, revisions, versions and names from older builds still work.
 - The limits on a routine's size, at their edges, through the built server, and that one request can
-  turn a full routine into any other. The same for a plan's size, and that the largest trials take under
-  ten seconds. And where a page of the largest updates ends.
+  turn a full routine into any other. The same for a plan's size, and that the slowest trials take under
+  ten seconds in the development build. And where a page of the largest updates ends.

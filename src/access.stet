@@ -72,6 +72,10 @@ pub check Member {
 // A captain or a choreographer.
 pub check Lead { pub readonly member: Member }
 
+// A lead whose request waits for its turn, outside any transaction. Their token may end meanwhile,
+// so they reach no rows until they're admitted again.
+pub check WaitingLead { by: SignedIn<Bearer>, pub readonly team_id: Text }
+
 pub check Captain { pub readonly member: Member }
 pub check Choreographer { pub readonly member: Member }
 
@@ -94,6 +98,10 @@ fn admit_member(edit tx: Tx, by: SignedIn<Bearer>, roles: [Role]) -> Member {
   Member { team, id: seat.id, role: seat.role, token_sources: token.token_sources }
 }
 
+fn admit_lead(edit tx: Tx, by: SignedIn<Bearer>) -> Lead {
+  Lead { member: admit_member(edit tx, by, [:captain, :choreographer]) }
+}
+
 pub Member is verbs.Caller<Bearer> {
   checks = ["member"]
   fn admit(take by: SignedIn<Bearer>, _given: (), edit tx: Tx) -> Member {
@@ -103,10 +111,17 @@ pub Member is verbs.Caller<Bearer> {
 
 pub Lead is verbs.Caller<Bearer> {
   checks = ["member", "not dancer"]
-  fn admit(take by: SignedIn<Bearer>, _given: (), edit tx: Tx) -> Lead {
-    Lead { member: admit_member(edit tx, by, [:captain, :choreographer]) }
+  fn admit(take by: SignedIn<Bearer>, _given: (), edit tx: Tx) -> Lead { admit_lead(edit tx, by) }
+}
+
+pub WaitingLead is verbs.Caller<Bearer> {
+  checks = ["member", "not dancer"]
+  fn admit(take by: SignedIn<Bearer>, _given: (), edit tx: Tx) -> WaitingLead {
+    WaitingLead { team_id: admit_lead(edit tx, by).member.team.id, by }
   }
 }
+
+pub fn WaitingLead.admit_again(self, edit tx: Tx) -> Lead { admit_lead(edit tx, @by) }
 
 pub Captain is verbs.Caller<Bearer> {
   checks = ["member", "not dancer", "not choreographer"]

@@ -9,7 +9,8 @@ import server/db
 import server/scenarios { Reply, wait }
 import server/test_db
 import ./main {
-  Person, add_member, add_team, admin, fake_keys, with_old_rows, with_server, with_token,
+  Person, add_member, add_team, admin, fake_keys, post_routine, with_old_rows, with_server,
+  with_token,
 }
 
 with scenarios
@@ -327,6 +328,30 @@ test "a sign-out ends a token whose issuing had already begun" {
 
     [none, some(stolen), some(issued)] = replies else panic("two were sent")
     expect statuses([holding(p, stolen), holding(a, issued)]) == [401, 200]
+  })
+}
+
+// The first trial is held up in the database, so the second has been admitted, and waits its turn.
+test "a trial that's waiting when its team is signed out is refused" {
+  with_server(() => {
+    [a, _, _, _, x] = add_robbed_team() else panic("there are five")
+    trial = "/routines/{post_routine(a, "Finale").int_at("id")}/trial"
+    replies = tasks.map_index(4, i => {
+      wait(100ms * i)
+      if i is 1 | 2 { return some(x.client.post(trial, "\{}").status()) }
+      if i == 3 { return some(sign_team_out(a).status()) }
+
+      with db.Pool = db.new_pool(), db.Db = test_db.of_scene() {
+        db.transaction_no_retry(tx => {
+          _ = tx.execute_and_count("lock table dancer_position")
+          wait(1s)
+        })
+      }
+
+      none
+    })
+
+    expect replies == [none, 200, 401, 201]
   })
 }
 

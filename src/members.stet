@@ -40,6 +40,10 @@ pub fn all_named(caller: Member, edit tx: Tx, ids: [Int]) -> List<Named> {
   tx.all<Named>("select id, name from {caller.roster()} where id = any({ids}) order by id")
 }
 
+pub fn named_by_id(caller: Member, edit tx: Tx, ids: [Int]) -> Map<Int, Named> {
+  Map.of(all_named(caller, edit tx, ids), member => (member.id.value, member))
+}
+
 fn show_me(caller: Member, edit tx: Tx) -> Profile {
   row.required(tx.find<Profile>(caller.roster(), caller.id))
 }

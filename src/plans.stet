@@ -1,4 +1,5 @@
 // A plan is some pending revisions, further changes and new limits, which are all made together.
+import cores
 import error
 import format
 import json { Json }
@@ -6,12 +7,14 @@ import sql { Row }
 import server/db { Tx }
 import server/http
 import server/row_ids { Id }
+import server/slots
 import server/verbs { Verbs }
-import ./access { Bearer, Choreographer, Lead, Revisions, Routines }
+import ./access { Bearer, Choreographer, Lead, Revisions, Routines, WaitingLead }
 import ./book
 import ./changes { SentChange }
 import ./charts { Change, Chart, Limits }
 import ./hazards
+import ./members { Named }
 import ./merging
 import ./refusals { PlanConflict, Refusal }
 import ./revisions { Approval, Status, StoredRevision }
@@ -22,11 +25,16 @@ import ./speed { Speed, Tempo }
 const max_revisions = 100
 const max_hazards = 1_000
 
+// How long a trial may wait for its team's earlier ones.
+const max_wait = 10s
+
+// With a time limit of their own, waiting trials don't take the places of other requests. A search
+// doesn't hold up its core, so it may have all the time that's left after the longest wait.
+const trying = http.Options { ..book.checking, time_limit: 30s, cpu: 20s }
+
 pub fn add_routes(edit router: http.Router<Bearer>) {
-  router.with(book.checking, group => {
-    group.query("POST /routines/:id/trial", try_plan)
-    group.change("POST /routines/:id/adopt", adopt)
-  })
+  router.with(trying, group => group.read("POST /routines/:id/trial", try_in_turn))
+  router.with(book.checking, group => group.change("POST /routines/:id/adopt", adopt))
 }
 
 // ## Reading a plan
@@ -141,13 +149,36 @@ data Trial is Json {
   conflicts: List<PlanConflict>,
 }
 
-fn try_plan(caller: Lead, edit tx: Tx, id: Id<Routines>, sent: SentPlan) -> Trial {
-  // It lists no hazard just when the chart that an adoption would save is safe.
+// A team's trials take turns, so however many it sends, they keep one core busy at most. One that's
+// waiting holds no connection to the database, and its body hasn't been parsed.
+fn try_in_turn(caller: WaitingLead, id: Id<Routines>, body: http.Later<SentPlan>) -> Trial {
+  turns = "trials of {caller.team_id}"
+  slots.run_when_free(turns, () => 1, max_wait, () => try_plan(caller, id, body)) else fail busy()
+}
+
+fn busy() -> error.Error {
+  refusal = error.new(429, "Too many trials are waiting. Try again shortly.", code: "busy")
+  error.with_retry_after(refusal, max_wait)
+}
+
+// Parsing and searching are slow, so they're done on another thread, and outside the transaction.
+fn try_plan(caller: WaitingLead, id: Id<Routines>, body: http.Later<SentPlan>) -> Trial {
+  claim before Draft.judge(judged) { last read_draft returned read and identical(judged, read) }
+
+  sent = cores.compute(() => body.read()) else fail busy()
+  draft = db.snapshot(tx => read_draft(caller.admit_again(edit tx), edit tx, id, sent))
+  cores.compute(() => draft.judge()) else fail busy()
+}
+
+// All that a trial needs from the database.
+data Draft { version: Int, outcome: Chart, dancers: Map<Int, Named>, conflicts: List<PlanConflict> }
+
+fn read_draft(caller: Lead, edit tx: Tx, id: Id<Routines>, sent: SentPlan) -> Draft {
+  // Its outcome is the chart that an adoption would save.
   claim if succeeds {
     last book.load returned current
       and last read_plan returned plan
-      and result.hazards.is_empty()
-        == Chart { ..current.revised(plan.changes), limits: plan.limits }.is_safe()
+      and identical(result.outcome, Chart { ..current.revised(plan.changes), limits: plan.limits })
   }
 
   routine = routines.find(caller.member, edit tx, id)
@@ -156,12 +187,23 @@ fn try_plan(caller: Lead, edit tx: Tx, id: Id<Routines>, sent: SentPlan) -> Tria
   outcome = plan.outcome(current)
   book.require_room(outcome)
 
-  found = hazards.list(outcome, max_hazards)
-  Trial {
+  Draft {
     version: routine.version,
-    hazards: refusals.describe_all(caller.member, edit tx, found.hazards, plan.limits),
-    more_hazards: found.has_more,
+    dancers: members.named_by_id(caller.member, edit tx, outcome.paths.keys()),
+    outcome,
     conflicts: plan.conflicts_with(current),
+  }
+}
+
+fn Draft.judge(self) -> Trial {
+  claim result.hazards.is_empty() == @outcome.is_safe()
+
+  found = hazards.list(@outcome, max_hazards)
+  Trial {
+    version: @version,
+    hazards: found.hazards.map(hazard => refusals.describe(hazard, @dancers, @outcome.limits)),
+    more_hazards: found.has_more,
+    conflicts: copy @conflicts,
   }
 }
 

@@ -26,31 +26,17 @@ const attachment: Str = "refusal"
 
 // The names go in an attachment, which keeps them out of the log.
 pub fn of_hazard(caller: Member, edit tx: Tx, hazard: Hazard, limits: Limits) -> error.Error {
-  refusal = describe_all(caller, edit tx, [hazard], limits)[0]
+  ids: List<Int> = match hazard {
+    :too_fast(dancer, _) => [dancer]
+    :too_close(first, second, _) => [first, second]
+  }
+
+  refusal = describe(hazard, members.named_by_id(caller, edit tx, ids), limits)
   error.with_attachment(error.conflict("unsafe"), attachment, json.encode(refusal).into_bytes())
 }
 
-pub fn describe_all(
-  caller: Member,
-  edit tx: Tx,
-  hazards: [Hazard],
-  limits: Limits,
-) -> List<Refusal> {
-  claim if succeeds { result.size == hazards.size }
-
-  var ids = List<Int>()
-  for hazard in hazards {
-    match hazard {
-      :too_fast(dancer, _) => ids.push(dancer)
-      :too_close(first, second, _) => ids.extend([first, second])
-    }
-  }
-
-  dancers = Map.of(members.all_named(caller, edit tx, ids), dancer => (dancer.id.value, dancer))
-  hazards.map(hazard => describe(hazard, dancers, limits))
-}
-
-fn describe(hazard: Hazard, dancers: Map<Int, Named>, limits: Limits) -> Refusal {
+// `dancers` has to have everyone that the hazard names.
+pub fn describe(hazard: Hazard, dancers: Map<Int, Named>, limits: Limits) -> Refusal {
   match hazard {
     :too_fast(dancer_id, move) => {
       dancer = dancers[dancer_id]

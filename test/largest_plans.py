@@ -1,11 +1,12 @@
 #!/usr/bin/env python3
 """The built server tries and adopts the largest plans that the limits allow."""
+import json
 import random
 import signal
 import time
 from concurrent.futures import ThreadPoolExecutor
 
-from servers import RUNNING, add_routine, at, call, placements_of, run, try_in_time, wandering
+from servers import RUNNING, add_routine, at, call, encode, exchange, placements_of, run, try_in_time, wandering
 
 
 def pile_ups(choreographer, captain, dancers):
@@ -32,18 +33,26 @@ def pile_ups(choreographer, captain, dancers):
         assert call(409, choreographer, "POST", f"{routine}/adopt", plan)["code"] == "too_close"
 
 
-def slow_trial(choreographer, captain, dancers):
-    """A trial that's held up for over three seconds, as on a slow machine, keeps its transaction."""
-    routine = add_routine(choreographer)
-    plan = {"changes": [at(dancer, step * 200 + i, (-1) ** (i + step) * 10_000, 0)
-                        for i, dancer in enumerate(dancers[:200]) for step in range(50)]}
+def held_up(token, path, plan, after):
+    """Stops the server for over three seconds in the middle of a request, as on a slow machine."""
     with ThreadPoolExecutor(1) as pool:
-        trial = pool.submit(call, 200, captain, "POST", f"{routine}/trial", plan)
-        time.sleep(0.5)
+        sent = pool.submit(exchange, token, "POST", path, encode(plan))
+        time.sleep(after)
         RUNNING[0].send_signal(signal.SIGSTOP)
         time.sleep(3.2)
         RUNNING[0].send_signal(signal.SIGCONT)
-    assert trial.result()["more_hazards"]
+    status, _, reply = sent.result()
+    assert status == 200, reply
+    return json.loads(reply)
+
+
+def slow_machine(choreographer, captain, dancers):
+    """A trial that's held up is still answered, and an adoption keeps its transaction."""
+    routine = add_routine(choreographer)
+    plan = {"changes": [at(dancer, step * 200 + i, (-1) ** (i + step) * 10_000, 0)
+                        for i, dancer in enumerate(dancers[:200]) for step in range(50)]}
+    assert held_up(captain, f"{routine}/trial", plan, after=0.5)["more_hazards"]
+    assert held_up(choreographer, f"{routine}/adopt", wandering(dancers[:200], 0), after=0.25)["version"] == 1
 
 
 def largest_plan(choreographer, captain, dancers):
@@ -83,4 +92,4 @@ def largest_plan(choreographer, captain, dancers):
     assert made["changes"] == [change for pair in zip(removals, later) for change in pair]
 
 
-run(slow_trial, largest_plan, pile_ups)
+run(slow_machine, largest_plan, pile_ups)

@@ -115,6 +115,7 @@ def flood(tokens, routine, plan):
     for status, headers, body in (trial.result() for trial in trials):
         if status in [429, 503]:
             assert int(headers["retry-after"]) > 0
+            assert status == 503 or json.loads(body)["code"] == "busy"
         else:
             served.append((status, body))
     print(f"{len(served)} trials were served, and another team waited up to {slowest:.2f} s")

@@ -1,6 +1,10 @@
 #!/usr/bin/env python3
 """No flood of trials holds up another team, whoever sends it, and whichever step takes the time."""
+import os
+
 from servers import add_routine, at, call, flood, run, wandering
+
+os.environ["STET_CORES"] = "1"  # so that an idle core can't serve the other team
 
 
 def floods(choreographer, captain, dancers):
