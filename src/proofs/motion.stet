@@ -77,13 +77,13 @@ proof fn together_on_mark(a: Path, b: Path, mark: Mark) {
   if a.marks.has(mark) { is_on_own_mark(a, mark) } else { is_on_own_mark(b, mark) }
   (p, q) = (position(a, t), position(b, t))
   if p.is_on(mark) {
-    // The same argument covers x and y.
+    // It's a's mark, so they're together just if b is on it too.
     same_ratio(p.x, p.scale, mark.x, 1, q.x, q.scale)
-    same_ratio(p.y, p.scale, mark.y, 1, q.y, q.scale)
+    same_ratio(p.y, p.scale, mark.y, 1, q.y, q.scale)  // and likewise for y
   } else {
     // It's b's mark, so argue the other way around.
     same_ratio(q.x, q.scale, mark.x, 1, p.x, p.scale)
-    same_ratio(q.y, q.scale, mark.y, 1, p.y, p.scale)
+    same_ratio(q.y, q.scale, mark.y, 1, p.y, p.scale)  // and likewise for y
   }
 }
 
