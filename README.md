@@ -249,14 +249,14 @@ The numbers in brackets are those of the rules in NOTES.md.
 - A trial's search finds only real hazards, and finds none just when the chart is safe. Unless its list is
   full and says that there are more, it has every move that's too fast, and every pair that's ever too close.
   It's only tested that a pair gets one entry for each of its spells, and that this search never
-  overflows. [13, 14]
+  overflows. [11]
 - Merging a plan's changes adds none, and leaves one for each dancer and count, so none undoes another. It
-  only drops a change where it reports an overlap, and each overlap is real. [15]
-- Making a list of changes to a chart makes all of them, and alters nothing else. [5]
+  only drops a change where it reports an overlap, and each overlap is real. [4]
+- Making a list of changes to a chart makes all of them, and alters nothing else. [4]
 - Making only one dancer's changes gives them the same path as making everyone's. That their updates have
-  those changes is only tested. [17]
+  those changes is only tested. [12]
 - The search for conflicts finds every change that conflicts, and no other. If it finds none, the revision
-  undoes nothing that was placed or removed since it was proposed, even if it's from an older build. [12]
+  undoes nothing that was placed or removed since it was proposed, even if it's from an older build. [10]
 - The dancers that a revision is said to move are just those who'd be somewhere else at some instant,
   or would join or leave the routine.
 - A chart that's built from the database's rows has just their placements. The rows that are picked to be
@@ -265,18 +265,18 @@ The numbers in brackets are those of the rules in NOTES.md.
 **Proved of requests:**
 - A change starts from the routine as it was read in the same transaction. The chart that goes to be saved
   is that one with all of the changes made, and it has passed the check. The history is given the same
-  changes. [1, 2, 4, 5]
+  changes. [1, 2, 4]
 - Placing and proposing drop none of the changes that were sent. A proposal keeps the same changes that
   passed the check.
 - Approval rechecks and makes all of a revision's changes, in its own routine and under that routine's
-  present limits, before it marks the revision approved in the same transaction. [4, 5]
+  present limits, before it marks the revision approved in the same transaction. [1, 4]
 - Adoption makes every change of the plan's revisions, every further change that was sent, and no other,
-  before it marks any revision approved. [15]
+  before it marks any revision approved. [4]
 - Approval and adoption only make a revision's conflicting change if `overwrite` is the routine's present
   version. If a revision has a record of what the placements were, this relies on it. That each new proposal
-  stores that record is only tested. [12]
+  stores that record is only tested. [10]
 - A trial searches the chart that adopting its plan would save, and lists no hazard just when that's safe. That it
-  tries the plan that was sent, lists its conflicts, and replies with that list is only tested. [13, 14]
+  tries the plan that was sent, lists its conflicts, and replies with that list is only tested. [11]
 - A page of updates that has several versions has no more than 20,000 changes.
 
 **Where the proofs stop.** They say what's true of a change if it's saved. These are only tested:
@@ -291,53 +291,53 @@ The proofs assume that the library for big integers has stack enough to multiply
 choreographer and a chart that has passed the check. The route that adds a routine may also write to the
 table of routines. A statement only gets its caller's team's rows, unless it's the admin's or looks up a
 token, and gets placements and versions for one routine at a time. The conditions that pick those rows,
-in src/access.stet, are only tested. A trial can't write at all. [6, 7, 8, 13]
+in src/access.stet, are only tested. A trial can't write at all. [5, 6, 7, 11]
 
 **Checked on every change, as it runs:** the routine is read back after it's saved. Unless its limits and
 placements are just those of the chart that passed the check, the request fails with 500 and saves
 nothing. That takes about 20 ms for the largest routine. It doesn't look at other routines, and another
-program's writes to the database aren't checked for hazards. [1, 2, 5]
+program's writes to the database aren't checked for hazards. [1, 2, 4]
 
 **Checked by the database at each commit:** a revision is marked approved if and only if the history has
 a version for it. It has at most one, whether it's approved alone or in a plan, and that has its routine
 and all of its changes. Its changes, and the record of what they replace, are never edited, and its decision is
-final. No version is ever edited or deleted. [5, 12, 15]
+final. No version is ever edited or deleted. [4, 10]
 
 **Only tested:**
 - That statements read and write the right rows, so that a team's routines stay apart, and that replies
   say what was found. Random requests to three routines are compared with a plain model, in
-  src/season.tests. That covers each verdict, the tables, the history and `/pending-moves`. [8]
+  src/season.tests. That covers each verdict, the tables, the history and `/pending-moves`. [7]
 - A rejection's words and numbers as they're sent, and that its count is the closest in the first stretch
   where the pair is too close. A count is only sent to 15 digits or so, which can miss a graze that lasts
   under a hundred-billionth of a count. [3]
 - That a team's changes take turns, so those that arrive together can't collide. Approvals, placements,
-  limits and decisions race in simulation, and two real servers race to approve. [4]
+  limits and decisions race in simulation, and two real servers race to approve. [1]
 - That only a revision with conflicts gets `stale`, and after approval's other refusals; that reply's
-  contents and order; and that an approval which races newer work doesn't discard it. [12]
+  contents and order; and that an approval which races newer work doesn't discard it. [10]
 - Where a spell begins and ends, its closest moment, the order of a trial's hazards and conflicts, and which
   1,000 hazards come first. The order of a plan's refusals, and that an adoption succeeds just when its trial
-  was clear. Random plans are tried, adopted and compared with the model. [13, 14]
+  was clear. Random plans are tried, adopted and compared with the model. [11]
 - That an adoption which races another, a decision or a placement is made whole or not at all, and applies
-  no revision twice. Two real servers race to adopt, too. [15]
+  no revision twice. Two real servers race to adopt, too. [4]
 - That an approval or an adoption is applied whole or not at all, through simulated crashes, outages and lost
-  replies, and that a write isn't done twice for one `Idempotency-Key`. [5, 15]
+  replies, and that a write isn't done twice for one `Idempotency-Key`. [4]
 - Which versions are a member's updates, their order and their pages, and that a dancer's have only their own
   changes. After each random season, everyone's are compared with the model, and made on their old path to give
-  their present one. A member also catches up while versions are being made. [7, 16, 17]
-- Who may see and change what, on every route. [6, 7]
+  their present one. A member also catches up while versions are being made. [6, 12]
+- Who may see and change what, on every route. [5, 6]
 - That every route refuses a token that's replaced or revoked while its request is arriving, and that
-  a replacement can't be undone by a request that races it. [9]
+  a replacement can't be undone by a request that races it. [8]
 - Which tokens end when a member is revoked or demoted, and that the team keeps a choreographer who can
   sign in. Random requests are compared with a plain model, in src/leavers.tests. Removals race each other
-  and new tokens, and every route refuses a token whose issuer is removed as its request arrives. [10, 11]
+  and new tokens, and every route refuses a token whose issuer is removed as its request arrives. [8, 9]
 - That signing a team out ends all of its earlier tokens, even those from older builds, and none of another
   team's. It's in the same model, it races new tokens and other changes, and every route refuses a token whose
-  team is signed out as its request arrives. So does a trial that's waiting for its turn. [18]
+  team is signed out as its request arrives. So does a trial that's waiting for its turn. [8]
 - That another team's small requests are answered within three seconds while one team sends 100 heavy trials at
-  once, and that small trials which arrive together are all answered. [19]
+  once, and that small trials which arrive together are all answered. [13]
 - That no reply to a dancer depends on where others go or on a pending revision, and that none to another
   team depends on an approval. Each is played in two worlds that differ in just that. Timing isn't
-  compared, and ids do give away some counts (see NOTES.md). [7]
+  compared, and ids do give away some counts (see NOTES.md). [6]
 - That blank names are refused, and that tokens, revisions, versions and names from older builds still work.
 - The limits on a routine's size, at their edges, through the built server, and that one request can
   turn a full routine into any other. The same for a plan's size, and that the slowest trials take under
