@@ -8,10 +8,15 @@ import server/db { Schema }
 import server/scenarios { Reply, TestClient, anonymous, as_user, fill_in_path, served_routes, wait }
 import server/test_db
 import server/two_worlds
+import ./scenes/people { Person, Troupe, add_member, add_team, add_troupe, admin, with_token }
+import ./scenes/requests {
+  add_duet, at, chart, decide, limits, own_path, place, plan, post_routine, propose, propose_rivals,
+  removal, status_of, summarize,
+}
 
 with scenarios
 
-const admin_token: Str = "the admin's token for tests"
+pub const admin_token: Str = "the admin's token for tests"
 
 // The test database accepts any client, so its password is empty.
 pub fn fake_keys() -> FakeKeys {
@@ -26,41 +31,6 @@ pub fn with_server(scene: fn()) { test_db.run(main, database.Migrations.steps, s
 // later migrations on them.
 pub fn with_old_rows(rows: Sql, scene: fn()) {
   test_db.run(main, database.Migrations.steps[..15], inserts: [rows], scene)
-}
-
-pub fn with_token(name: Str, token: Str) -> TestClient {
-  as_user(name).with_header("authorization", "Bearer {token}")
-}
-
-pub fn admin() -> TestClient { with_token("admin", admin_token) }
-
-pub data Person { id: Int, client: TestClient }
-pub data Troupe { choreographer: Person, captain: Person, ann: Person, bo: Person }
-
-pub fn add_team(name: Str) -> Person {
-  body = json.object().put("name", name).put("choreographer", "{name} Cho").finish()
-  id = admin().post("/teams", body).int_at("choreographer_id")
-  token = admin().post("/choreographers/{id}/token", "").text_at("token")
-  Person { id, client: with_token("{name} Cho", token) }
-}
-
-pub fn add_member(by: Person, name: Str, role: Str) -> Person {
-  body = json.object().put("name", name).put("role", role).finish()
-  id = by.client.post("/members", body).int_at("id")
-  Person {
-    id,
-    client: with_token(name, by.client.post("/members/{id}/token", "").text_at("token")),
-  }
-}
-
-pub fn add_troupe(name: Str = "Comets") -> Troupe {
-  choreographer = add_team(name)
-  Troupe {
-    captain: add_member(choreographer, "{name} Cap", "captain"),
-    ann: add_member(choreographer, "{name} Ann", "dancer"),
-    bo: add_member(choreographer, "{name} Bo", "dancer"),
-    choreographer,
-  }
 }
 
 // ## Teams and members
@@ -335,18 +305,6 @@ test "blank names that are already stored still read" {
 
 // ## Routines
 
-pub fn limits(tempo: Int = 120, min_spacing: Int = 50, top_speed: Int = 300) -> Text {
-  json.object()
-    .put("tempo", tempo)
-    .put("min_spacing", min_spacing)
-    .put("top_speed", top_speed)
-    .finish()
-}
-
-pub fn post_routine(by: Person, name: Str, with_limits: Str = limits()) -> Reply {
-  by.client.post("/routines", json.object().put("name", name).raw("limits", with_limits).finish())
-}
-
 test "a choreographer adds a routine, which only their team sees" {
   with_server(() => {
     (Troupe { choreographer, captain, ann, .. }, rival) = (add_troupe(), add_team("Rockets"))
@@ -364,39 +322,6 @@ test "a choreographer adds a routine, which only their team sees" {
 }
 
 // ## Placements
-
-pub fn at(dancer: Person, count: Int, x: Int, y: Int) -> Text {
-  spot = json.object().put("x", x).put("y", y)
-  json.object().put("dancer_id", dancer.id).put("count", count).object("spot", spot).finish()
-}
-
-pub fn removal(dancer: Person, count: Int) -> Text {
-  json.object().put("dancer_id", dancer.id).put("count", count).raw("spot", "null").finish()
-}
-
-fn with_changes(each_change: [Text]) -> Text {
-  json.object().raw("changes", "[{each_change.join(",")}]").finish()
-}
-
-pub fn place(by: Person, routine: Int, each_change: [Text]) -> Reply {
-  by.client.post("/routines/{routine}/placements", with_changes(each_change))
-}
-
-// Ann and Bo start four meters apart.
-fn add_duet(troupe: Troupe, name: Str = "Duet") -> Int {
-  id = post_routine(troupe.choreographer, name).int_at("id")
-  opening = [at(troupe.ann, 0, -200, 0), at(troupe.bo, 0, 200, 0)]
-  expect place(troupe.choreographer, id, opening).status() == 200
-  id
-}
-
-pub fn chart(troupe: Troupe, routine: Int) -> Text {
-  troupe.choreographer.client.get("/routines/{routine}/chart").body
-}
-
-pub fn own_path(dancer: Person, routine: Int) -> Text {
-  dancer.client.get("/routines/{routine}/my-path").json_at("placements")
-}
 
 test "a choreographer places dancers, who each read only their own path" {
   with_server(() => {
@@ -544,10 +469,6 @@ test "a change is rolled back if what's stored isn't the chart that was checked"
 
 // ## Revisions
 
-pub fn propose(by: Person, routine: Int, each_change: [Text]) -> Reply {
-  by.client.post("/routines/{routine}/revisions", with_changes(each_change))
-}
-
 test "a captain's proposal is kept, and moves nobody" {
   with_server(() => {
     troupe = add_troupe()
@@ -584,23 +505,7 @@ test "an unsafe proposal is rejected, and isn't kept" {
   })
 }
 
-pub fn plan(revision_ids: [Int], each_change: [Text] = [], new_limits: Str = "\{}") -> Text {
-  json.object()
-    .put("revisions", revision_ids)
-    .raw("changes", "[{each_change.join(",")}]")
-    .raw("limits", new_limits)
-    .finish()
-}
-
 // ## Decisions
-
-pub fn decide(by: Person, revision: Int, verb: Str) -> Reply {
-  by.client.post("/revisions/{revision}/{verb}", "")
-}
-
-pub fn status_of(troupe: Troupe, revision: Int) -> Text {
-  troupe.captain.client.get("/revisions/{revision}").text_at("revision.status")
-}
 
 test "only a choreographer's approval applies a revision, and only once" {
   with_server(() => {
@@ -636,13 +541,6 @@ test "a declined or withdrawn revision can't be approved" {
     }
 
     expect chart(troupe, id) == before
-  })
-}
-
-// Each sends one dancer to the middle of the floor.
-fn propose_rivals(troupe: Troupe, routine: Int) -> List<Int> {
-  [troupe.ann, troupe.bo].map(dancer => {
-    propose(troupe.captain, routine, [at(dancer, 8, 0, 0)]).int_at("id")
   })
 }
 
@@ -970,14 +868,6 @@ test "versions that were already stored are among a member's updates" {
 }
 
 // ## Pending moves
-
-// One line for each revision on the page.
-fn summarize(page: Reply) -> List<Text> {
-  json.parse(page.body).at("items").items().map(item => {
-    dancers = item.at("dancers").items().map(dancer => dancer.at("name").text()).join(", ")
-    "{item.at("routine_name").text()}, {item.at("proposed_by").at("name").text()}: {dancers}"
-  })
-}
 
 test "a choreographer sees who pending revisions would move, and who proposed each" {
   with_server(() => {

@@ -1,5 +1,5 @@
-// A slow, plain model of one routine, written from SPEC.md and NOTES.md, that season.tests compares
-// the server with. It shares no code with the server, and it only has counts from 0 to 4.
+// A slow, plain model of one routine, written from SPEC.md and NOTES.md, that scenes/season.tests
+// compares the server with. It shares no code with the server, and it only has counts from 0 to 4.
 
 pub const last_count = 4
 

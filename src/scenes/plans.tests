@@ -1,10 +1,13 @@
+// Trying plans, and adopting them.
+import json
 import keys
 import tasks
 import server/scenarios { Reply }
 import server/test_db
-import ./main {
-  Person, Troupe, add_member, add_team, add_troupe, at, chart, decide, fake_keys, place, plan,
-  post_routine, propose, removal, status_of, limits, own_path, with_server,
+import /src/main { fake_keys, with_server }
+import ./people { Person, Troupe, add_member, add_team, add_troupe }
+import ./requests {
+  at, chart, decide, limits, own_path, place, plan, post_routine, propose, removal, status_of,
 }
 
 with scenarios

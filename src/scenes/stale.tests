@@ -3,9 +3,10 @@ import keys
 import sql
 import tasks
 import server/scenarios { Reply }
-import ./main {
-  Person, Troupe, admin, removal, with_old_rows, with_token, add_member, add_troupe, at, chart,
-  decide, fake_keys, own_path, place, plan, post_routine, propose, status_of, with_server,
+import /src/main { fake_keys, with_old_rows, with_server }
+import ./people { Person, Troupe, add_member, add_troupe, admin, with_token }
+import ./requests {
+  at, chart, decide, own_path, place, plan, post_routine, propose, removal, status_of,
 }
 
 with scenarios

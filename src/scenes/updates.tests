@@ -3,10 +3,9 @@ import json
 import keys
 import tasks
 import server/scenarios { Reply, anonymous }
-import ./main {
-  Person, Troupe, add_member, add_team, add_troupe, admin, at, decide, fake_keys, place, plan,
-  post_routine, propose, removal, with_server,
-}
+import /src/main { fake_keys, with_server }
+import ./people { Person, Troupe, add_member, add_team, add_troupe, admin }
+import ./requests { at, decide, place, plan, post_routine, propose, removal }
 
 with scenarios
 with Keys, keys.KeyChecks = fake_keys()

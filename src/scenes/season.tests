@@ -6,11 +6,10 @@ import random
 import server/db
 import server/scenarios { Reply }
 import server/test_db
-import ./main {
-  Person, Troupe, add_member, add_troupe, decide, fake_keys, limits, own_path, place, plan,
-  post_routine, propose, with_server,
-}
-import ./model { Danger, Edit, Floor, Placement }
+import /src/model { Danger, Edit, Floor, Placement }
+import /src/main { fake_keys, with_server }
+import ./people { Person, Troupe, add_member, add_troupe }
+import ./requests { decide, limits, own_path, place, plan, post_routine, propose }
 
 with scenarios
 with Keys, keys.KeyChecks = fake_keys()

@@ -8,10 +8,9 @@ import tasks
 import server/db
 import server/scenarios { Reply, wait }
 import server/test_db
-import ./main {
-  Person, add_member, add_team, admin, fake_keys, post_routine, with_old_rows, with_server,
-  with_token,
-}
+import /src/main { fake_keys, with_old_rows, with_server }
+import ./people { Person, add_member, add_team, admin, with_token }
+import ./requests { post_routine }
 
 with scenarios
 with Keys, keys.KeyChecks = fake_keys()

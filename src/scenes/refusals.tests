@@ -3,7 +3,9 @@ import json
 import keys
 import random
 import server/scenarios { Reply }
-import ./main { add_troupe, at, fake_keys, limits, place, post_routine, with_server }
+import /src/main { fake_keys, with_server }
+import ./people { add_troupe }
+import ./requests { at, limits, place, post_routine }
 
 with scenarios
 with Keys, keys.KeyChecks = fake_keys()
