@@ -328,7 +328,7 @@ final. No version is ever edited or deleted. [4, 10]
 - That every route refuses a token that's replaced or revoked while its request is arriving, and that
   a replacement can't be undone by a request that races it. [8]
 - Which tokens end when a member is revoked or demoted, and that the team keeps a choreographer who can
-  sign in. Random requests are compared with a plain model, in src/scenes/leavers.tests. Removals race each other
+  sign in. Random requests are compared with a plain model, in src/scenes/token_model.tests. Removals race each other
   and new tokens, and every route refuses a token whose issuer is removed as its request arrives. [8, 9]
 - That signing a team out ends all of its earlier tokens, even those from older builds, and none of another
   team's. It's in the same model, it races new tokens and other changes, and every route refuses a token whose

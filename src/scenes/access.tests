@@ -6,7 +6,7 @@ import server/scenarios { anonymous }
 import server/test_db
 import server/two_worlds
 import /src/main { fake_keys, with_server }
-import ./people { Troupe, add_member, add_troupe, admin, with_token }
+import ./people { Troupe, add_member, add_troupe, admin, issue_by_admin, set_role, with_token }
 import ./requests { add_duet, at, decide, limits, place, plan, propose, propose_rivals, removal }
 
 with scenarios
@@ -24,7 +24,7 @@ test "only the admin adds a team, and the admin is on none" {
     expect choreographer.client.post("/choreographers/{choreographer.id}/token", "").status() == 403
     expect test_db.rows("select name from team") == [["Comets"]]
     expect admin().get("/members").status() == 403
-    expect admin().post("/choreographers/{ann.id}/token", "").status() == 404
+    expect issue_by_admin(ann).status() == 404
   })
 }
 
@@ -32,9 +32,8 @@ test "a new role takes effect at once, for the same token" {
   with_server(() => {
     troupe = add_troupe()
     (Troupe { choreographer, captain, ann, .. }, id) = (troupe, add_duet(troupe))
-    expect choreographer.client.put("/members/{captain.id}/role", `{"role":"dancer"}`).status()
-      == 200
-    expect choreographer.client.put("/members/{ann.id}/role", `{"role":"captain"}`).status() == 200
+    expect set_role(choreographer, captain, "dancer").status() == 200
+    expect set_role(choreographer, ann, "captain").status() == 200
     expect captain.client.get("/routines/{id}/chart").status() == 403
     expect ann.client.get("/routines/{id}/chart").status() == 200
   })
@@ -64,7 +63,7 @@ fn set_up_team(name: Str) -> Customer {
 
   _ = choreographer.client.get("/routines/{routines[0]}/versions/1")
   _ = choreographer.client.patch("/routines/{routines[0]}/limits", `{"tempo":100}`)
-  _ = choreographer.client.put("/members/{bo.id}/role", `{"role":"dancer"}`)
+  _ = set_role(choreographer, bo, "dancer")
 
   further = [at(captain, 0, 0, 900)]
   clash = plan(propose_rivals(troupe, routines[0]), further, limits())

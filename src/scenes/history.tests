@@ -3,7 +3,7 @@ import keys
 import sql
 import server/scenarios
 import /src/main { fake_keys, with_old_rows, with_server }
-import ./people { Troupe, add_member, add_troupe, admin, with_token }
+import ./people { Troupe, add_member, add_troupe, let_in_by_admin, member_with_id }
 import ./requests { add_duet, at, decide, limits, propose_rivals }
 
 with scenarios
@@ -64,7 +64,7 @@ const earlier_versions: Sql = """
 
 test "versions from before plans list the revisions that they approved" {
   with_old_rows(earlier_versions, () => {
-    choreographer = with_token("Cho", admin().post("/choreographers/1/token", "").text_at("token"))
+    choreographer = let_in_by_admin(member_with_id(1)).client
     versions = choreographer.get("/routines/1/versions")
     expect versions.json_at("items.0.revision_ids") == "[]"
     expect not versions.json_at("items.0").contains(`"revision_id"`)
@@ -77,7 +77,7 @@ test "versions from before plans list the revisions that they approved" {
 
 test "versions that were already stored are among a member's updates" {
   with_old_rows(earlier_versions, () => {
-    choreographer = with_token("Cho", admin().post("/choreographers/1/token", "").text_at("token"))
+    choreographer = let_in_by_admin(member_with_id(1)).client
     expect choreographer.get("/routines/1/my-updates").json_at("items")
       == "[{choreographer.get("/routines/1/versions/1").body}]"
   })

@@ -5,7 +5,9 @@ import sql
 import server/scenarios
 import server/test_db
 import /src/main { fake_keys, with_old_rows, with_server }
-import ./people { Person, Troupe, add_member, add_team, add_troupe, admin, with_token }
+import ./people {
+  Person, Troupe, add_member, add_team, add_troupe, admin, let_in_by_admin, member_with_id,
+}
 import ./requests { add_duet, at, place, post_routine }
 
 with scenarios
@@ -27,8 +29,7 @@ test "names and notes are limited in characters, and odd input is refused cleanl
     for huge in [Int.min_value(), Int.max_value()] {
       expect captain.client.get("/routines/{id}/versions/{huge}").status() == 404
       expect ann.client.get("/routines/{huge}/my-path").status() == 404
-      expect place(choreographer, id, [at(Person { ..copy ann, id: huge }, 0, 0, 0)]).status()
-        == 400
+      expect place(choreographer, id, [at(member_with_id(huge), 0, 0, 0)]).status() == 400
     }
   })
 }
@@ -95,8 +96,7 @@ const blank_team: Sql = """
 
 test "blank names that are already stored still read" {
   with_old_rows(blank_team, () => {
-    token = admin().post("/choreographers/1/token", "").text_at("token")
-    nameless = Person { id: 1, client: with_token("nameless", token) }
+    nameless = let_in_by_admin(member_with_id(1))
     for list in ["/members", "/routines"] {
       expect nameless.client.get(list).text_at("items.0.name") == " "
     }

@@ -4,7 +4,7 @@ import tasks
 import server/scenarios { Reply }
 import server/test_db
 import /src/main { fake_keys, with_server }
-import ./people { Person, Troupe, add_member, add_troupe }
+import ./people { Person, Troupe, add_member, add_troupe, revoke }
 import ./requests {
   add_duet, at, chart, decide, own_path, place, propose, propose_rivals, removal, status_of,
   summarize,
@@ -119,7 +119,7 @@ test "a revision outlasts its captain, and later changes to the placements that 
     revision = propose(captain, id, [removal(bo, 0), at(ann, 8, 0, 0)]).int_at("id")
     since = [removal(bo, 0), at(ann, 8, -200, 100), at(captain, 0, 0, 900)]
     expect place(choreographer, id, since).status() == 200
-    expect choreographer.client.delete("/members/{captain.id}/token").status() == 200
+    expect revoke(choreographer, captain).status() == 200
 
     expect summarize(choreographer.client.get("/pending-moves")) == ["Duet, Comets Cap: Comets Ann"]
     expect decide(choreographer, revision, "approve").int_at("conflicts.size") == 1

@@ -4,7 +4,7 @@ import sql
 import tasks
 import server/scenarios { Reply }
 import /src/main { fake_keys, with_old_rows, with_server }
-import ./people { Person, Troupe, add_member, add_troupe, admin, with_token }
+import ./people { Troupe, add_member, add_troupe, holding, issue, let_in_by_admin, member_with_id }
 import ./requests {
   at, chart, decide, own_path, place, plan, post_routine, propose, removal, status_of,
 }
@@ -157,12 +157,10 @@ const earlier_revisions: Sql = """
 
 fn with_earlier(revision: Int, scene: fn(Solo)) {
   with_old_rows(earlier_revisions, () => {
-    token = admin().post("/choreographers/1/token", "").text_at("token")
-    choreographer = Person { id: 1, client: with_token("Cho", token) }
-    [captain, ann, bo] = [2, 3, 4].map(id => {
-      issued = choreographer.client.post("/members/{id}/token", "")
-      Person { id, client: with_token("member {id}", issued.text_at("token")) }
-    }) else panic("there are three")
+    choreographer = let_in_by_admin(member_with_id(1))
+    others = [2, 3, 4].map(id => member_with_id(id))
+    [captain, ann, bo] =
+      others.map(it => holding(it, issue(choreographer, it))) else panic("there are three")
 
     scene(Solo { troupe: Troupe { choreographer, captain, ann, bo }, routine: 1, revision })
   })

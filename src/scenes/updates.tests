@@ -4,7 +4,7 @@ import keys
 import tasks
 import server/scenarios { Reply, anonymous }
 import /src/main { fake_keys, with_server }
-import ./people { Person, Troupe, add_member, add_team, add_troupe, admin }
+import ./people { Person, Troupe, add_member, add_team, add_troupe, admin, set_role }
 import ./requests { at, decide, place, plan, post_routine, propose, removal }
 
 with scenarios
@@ -168,8 +168,7 @@ test "a captain who becomes a dancer no longer gets the others' changes" {
     it = Rehearsal()
     Troupe { choreographer, captain, .. } = it.troupe
     it.make([at(captain, 0, 300, 300), at(it.q, 0, 0, 400)])
-    expect choreographer.client.put("/members/{captain.id}/role", `{"role":"dancer"}`).status()
-      == 200
+    expect set_role(choreographer, captain, "dancer").status() == 200
     expect it.updates(captain).json_at("items.0.changes") == "[{at(captain, 0, 300, 300)}]"
   })
 }
