@@ -5,43 +5,14 @@ import tasks
 import server/scenarios { Reply }
 import server/test_db
 import /src/main { fake_keys, with_server }
-import ./people { Person, Troupe, add_member, add_team, add_troupe }
+import ./people { Troupe, add_member, add_team }
 import ./requests {
   at, chart, decide, limits, own_path, place, plan, post_routine, propose, removal, status_of,
 }
+import ./stages { Stage }
 
 with scenarios
 with Keys, keys.KeyChecks = fake_keys()
-
-// An empty routine, and dancers who were added in this order.
-data Stage { troupe: Troupe, routine: Int, p: Person, q: Person, t: Person }
-
-fn Stage.new() -> Stage {
-  troupe = add_troupe()
-  Stage {
-    routine: post_routine(troupe.choreographer, "Finale").int_at("id"),
-    p: troupe.ann,
-    q: troupe.bo,
-    t: add_member(troupe.choreographer, "Tam", "dancer"),
-    troupe,
-  }
-}
-
-fn Stage.make(self, each_change: [Text]) {
-  expect place(@troupe.choreographer, @routine, each_change).status() == 200
-}
-
-fn Stage.suggest(self, each_change: [Text]) -> Int {
-  propose(@troupe.captain, @routine, each_change).int_at("id")
-}
-
-fn Stage.send(self, route: Str, body: Str) -> Reply {
-  @troupe.choreographer.client.post("/routines/{@routine}/{route}", body)
-}
-
-fn Stage.trial(self, body: Str) -> Reply {
-  @troupe.captain.client.post("/routines/{@routine}/trial", body)
-}
 
 // Returns two captains' revisions, which take P and Q through the middle of the floor on count 4.
 fn Stage.suggest_crossing(self) -> (Int, Int) {
@@ -145,10 +116,6 @@ test "a trial's conflicts are by dancer, then count, and then revision" {
 
 // ## Adopting
 
-fn Stage.adopt(self, body: Str, query: Str = "") -> Reply { @send("adopt{query}", body) }
-
-fn Stage.read(self, part: Str) -> Reply { @troupe.captain.client.get("/routines/{@routine}{part}") }
-
 fn expect_refusal(reply: Reply, code: Str) {
   expect reply.status() == 409 and reply.text_at("code") == code
 }
@@ -174,9 +141,7 @@ test "revisions that are only safe together are adopted together" {
     stage.make([at(p, 0, 0, 0), at(q, 0, 100, 0)])
     r = stage.suggest([at(p, 8, 40, 0), at(p, 16, -40, 0)])
     s = stage.suggest([at(q, 8, 140, 0), at(q, 16, 60, 0)])
-    widened =
-      troupe.choreographer.client.patch("/routines/{stage.routine}/limits", `{"min_spacing":100}`)
-    expect widened.status() == 200
+    expect stage.set_limits(`{"min_spacing":100}`).status() == 200
 
     for (alone, count) in [(r, 8.0), (s, 16.0)] {
       expect spells_in(stage.trial(plan([alone]))) == [(p.id, q.id, count, 60.0)]

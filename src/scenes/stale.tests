@@ -4,52 +4,38 @@ import sql
 import tasks
 import server/scenarios { Reply }
 import /src/main { fake_keys, with_old_rows, with_server }
-import ./people { Troupe, add_member, add_troupe, holding, issue, let_in_by_admin, member_with_id }
-import ./requests {
-  at, chart, decide, own_path, place, plan, post_routine, propose, removal, status_of,
-}
+import ./people { Troupe, add_member, holding, issue, let_in_by_admin, member_with_id }
+import ./requests { at, chart, decide, own_path, place, plan, removal, status_of }
+import ./stages { Stage }
 
 with scenarios
 with Keys, keys.KeyChecks = fake_keys()
 
-// At version 1, Ann goes to (100, 0) on count 8. A pending revision changes that, and adds
-// count 16.
-data Solo { troupe: Troupe, routine: Int, revision: Int }
-
-fn Solo.new() -> Solo {
-  troupe = add_troupe()
-  Troupe { choreographer, captain, ann, .. } = troupe
-  routine = post_routine(choreographer, "Solo").int_at("id")
-  expect place(choreographer, routine, [at(ann, 0, 0, 0), at(ann, 8, 100, 0)]).status() == 200
-  revision = propose(captain, routine, [at(ann, 8, 200, 0), at(ann, 16, 200, 100)]).int_at("id")
-  Solo { troupe, routine, revision }
-}
-
-fn Solo.make(self, each_change: [Text]) {
-  expect place(@troupe.choreographer, @routine, each_change).status() == 200
-}
-
-fn Solo.approve(self, query: Str = "") -> Reply {
-  decide(@troupe.choreographer, @revision, "approve{query}")
+// At version 1, P goes to (100, 0) on count 8. The pending revision that's returned changes that,
+// and adds count 16.
+fn set_up_solo() -> (Stage, Int) {
+  stage = Stage()
+  stage.make([at(stage.p, 0, 0, 0), at(stage.p, 8, 100, 0)])
+  (stage, stage.suggest([at(stage.p, 8, 200, 0), at(stage.p, 16, 200, 100)]))
 }
 
 test "a stale revision doesn't discard a newer placement" {
   with_server(() => {
-    solo = Solo()
-    solo.make([at(solo.troupe.ann, 8, 0, 300)])
+    (solo, revision) = set_up_solo()
+    solo.make([at(solo.p, 8, 0, 300)])
     before = chart(solo.troupe, solo.routine)
-    expect solo.approve().status() == 409
+    expect solo.approve(revision).status() == 409
     expect chart(solo.troupe, solo.routine) == before
-    expect status_of(solo.troupe, solo.revision) == "pending"
+    expect status_of(solo.troupe, revision) == "pending"
   })
 }
 
 test "a stale approval lists its conflict, and only the present version overwrites it" {
   with_server(() => {
-    solo = Solo()
-    ann = solo.troupe.ann
+    (solo, revision) = set_up_solo()
+    ann = solo.p
     solo.make([at(ann, 8, 0, 300)])
-    refused = solo.approve()
+    refused = solo.approve(revision)
     expect refused.text_at("code") == "stale" and refused.int_at("version") == 2
     expect refused.text_at("error").contains("?overwrite=2")
     expect refused.json_at("conflicts")
@@ -57,15 +43,15 @@ test "a stale approval lists its conflict, and only the present version overwrit
         + `"proposed":{"x":200,"y":0}}]`
 
     for other in ["1", "3", "0", "-2", "18446744073709551618"] {
-      again = solo.approve("?overwrite={other}")
+      again = solo.approve(revision, "?overwrite={other}")
       expect again.status() == 409 and again.body == refused.body
     }
 
     for bad in ["yes", "", "2.5", "2x", "%202", "true"] {
-      expect solo.approve("?overwrite={bad}").status() == 400
+      expect solo.approve(revision, "?overwrite={bad}").status() == 400
     }
 
-    expect solo.approve("?overwrite=2").text_at("status") == "approved"
+    expect solo.approve(revision, "?overwrite=2").text_at("status") == "approved"
     expect ann.client.get("/routines/{solo.routine}").int_at("version") == 3
     expect own_path(ann, solo.routine)
       == `[{"count":0,"x":0,"y":0},{"count":8,"x":200,"y":0},{"count":16,"x":200,"y":100}]`
@@ -77,8 +63,8 @@ type Harmless = put_back | same_as_proposed | elsewhere
 test "a revision isn't stale after changes that it wouldn't discard" {
   since = each(Harmless.all)
   with_server(() => {
-    solo = Solo()
-    Troupe { choreographer, ann, .. } = solo.troupe
+    (solo, revision) = set_up_solo()
+    ann = solo.p
     match since {
       :put_back => {
         solo.make([at(ann, 8, 0, 300)])
@@ -87,25 +73,21 @@ test "a revision isn't stale after changes that it wouldn't discard" {
       :same_as_proposed => solo.make([at(ann, 8, 200, 0)])
       :elsewhere => {
         solo.make([at(ann, 4, 0, 50)])
-        slowed = choreographer.client.patch("/routines/{solo.routine}/limits", `{"tempo":100}`)
-        expect slowed.status() == 200
+        expect solo.set_limits(`{"tempo":100}`).status() == 200
       }
     }
 
-    expect solo.approve().status() == 200
+    expect solo.approve(revision).status() == 200
   })
 }
 
-fn Solo.propose_rival(self) -> Int {
-  ann = @troupe.ann
-  propose(@troupe.captain, @routine, [removal(ann, 8), at(ann, 16, 0, 100)]).int_at("id")
-}
+fn Stage.suggest_rival(self) -> Int { @suggest([removal(@p, 8), at(@p, 16, 0, 100)]) }
 
 test "a revision is stale once another has removed or added a placement that it changes" {
   with_server(() => {
-    solo = Solo()
-    expect decide(solo.troupe.choreographer, solo.propose_rival(), "approve").status() == 200
-    expect solo.approve().json_at("conflicts")
+    (solo, revision) = set_up_solo()
+    expect solo.approve(solo.suggest_rival()).status() == 200
+    expect solo.approve(revision).json_at("conflicts")
       == `[{"dancer_id":3,"count":8,"was":{"x":100,"y":0},"now":null,"proposed":{"x":200,"y":0}},`
         + `{"dancer_id":3,"count":16,"was":null,"now":{"x":0,"y":100},"proposed":{"x":200,"y":100}}]`
   })
@@ -113,34 +95,34 @@ test "a revision is stale once another has removed or added a placement that it 
 
 test "a removal isn't stale if its placement has already gone" {
   with_server(() => {
-    solo = Solo()
-    rival = solo.propose_rival()
-    solo.make([removal(solo.troupe.ann, 8)])
-    expect decide(solo.troupe.choreographer, rival, "approve").status() == 200
+    (solo, _) = set_up_solo()
+    rival = solo.suggest_rival()
+    solo.make([removal(solo.p, 8)])
+    expect solo.approve(rival).status() == 200
   })
 }
 
 test "approval's other refusals come before stale, with or without overwrite" {
   query = each("", "?overwrite=2")
   with_server(() => {
-    solo = Solo()
+    (solo, revision) = set_up_solo()
     Troupe { choreographer, captain, ann, bo } = solo.troupe
     solo.make([at(ann, 8, 0, 300), at(bo, 0, 200, 0)])
-    refused = solo.approve(query)
+    refused = solo.approve(revision, query)
     expect refused.status() == 409 and refused.text_at("code") == "too_close"
     expect refused.int_at("dancers.0.id") == ann.id and refused.int_at("dancers.1.id") == bo.id
     expect refused.int_at("count") == 8 and refused.int_at("distance") == 0
 
-    expect decide(captain, solo.revision, "approve{query}").status() == 403
-    expect decide(choreographer, solo.revision, "decline").status() == 200
-    expect solo.approve(query).text_at("code") == "not_pending"
+    expect decide(captain, revision, "approve{query}").status() == 403
+    expect decide(choreographer, revision, "decline").status() == 200
+    expect solo.approve(revision, query).text_at("code") == "not_pending"
   })
 }
 
 // ## Revisions from before baselines were kept
 
-// As in a Solo, P goes to (100, 0) on count 8 at version 1. Revision 1 changes that, and adds count
-// 16. Revision 2 removes it.
+// As in `set_up_solo`, P goes to (100, 0) on count 8 at version 1. Revision 1 changes that, and
+// adds count 16. Revision 2 removes it.
 const earlier_revisions: Sql = """
   insert into team (name) values ('Comets');
   insert into member (team_id, name, role)
@@ -155,37 +137,37 @@ const earlier_revisions: Sql = """
     (1, 1, '', 2, '[\{"dancer_id":3,"count":8,"spot":null}]')
   """
 
-fn with_earlier(revision: Int, scene: fn(Solo)) {
+fn with_earlier(revision: Int, scene: fn(Stage, Int)) {
   with_old_rows(earlier_revisions, () => {
     choreographer = let_in_by_admin(member_with_id(1))
     others = [2, 3, 4].map(id => member_with_id(id))
     [captain, ann, bo] =
       others.map(it => holding(it, issue(choreographer, it))) else panic("there are three")
 
-    scene(Solo { troupe: Troupe { choreographer, captain, ann, bo }, routine: 1, revision })
+    scene(Stage.of(Troupe { choreographer, captain, ann, bo }, routine: 1), revision)
   })
 }
 
 test "an old revision doesn't discard a newer placement, unless that's asked for" {
-  with_earlier(1, solo => {
-    Troupe { choreographer, captain, ann, .. } = solo.troupe
+  with_earlier(1, (solo, revision) => {
+    ann = solo.p
     solo.make([at(ann, 8, 0, 100)])
     conflicts = `[{"dancer_id":3,"count":8,"was":null,"now":{"x":0,"y":100},`
       + `"proposed":{"x":200,"y":0}},`
       + `{"dancer_id":3,"count":16,"was":null,"now":null,"proposed":{"x":200,"y":100}}]`
     in_plan = conflicts.replace(`{"dancer_id"`, `{"revision_id":1,"dancer_id"`)
 
-    tried = captain.client.post("/routines/1/trial", plan([1]))
-    adopted = choreographer.client.post("/routines/1/adopt", plan([1]))
-    for (refused, listed) in [(solo.approve(), conflicts), (adopted, in_plan)] {
+    tried = solo.trial(plan([revision]))
+    adopted = solo.adopt(plan([revision]))
+    for (refused, listed) in [(solo.approve(revision), conflicts), (adopted, in_plan)] {
       expect refused.status() == 409 and refused.text_at("code") == "stale"
       expect refused.int_at("version") == 2 and refused.json_at("conflicts") == listed
     }
 
     expect tried.json_at("hazards") == "[]" and tried.json_at("conflicts") == in_plan
-    expect status_of(solo.troupe, 1) == "pending"
+    expect status_of(solo.troupe, revision) == "pending"
 
-    expect solo.approve("?overwrite=2").status() == 200
+    expect solo.approve(revision, "?overwrite=2").status() == 200
     expect ann.client.get("/routines/1").int_at("version") == 3
     expect own_path(ann, 1)
       == `[{"count":0,"x":0,"y":0},{"count":8,"x":200,"y":0},{"count":16,"x":200,"y":100}]`
@@ -193,30 +175,29 @@ test "an old revision doesn't discard a newer placement, unless that's asked for
 }
 
 test "an old removal is stale until its placement has gone" {
-  with_earlier(2, solo => {
-    refused = solo.approve()
+  with_earlier(2, (solo, revision) => {
+    refused = solo.approve(revision)
     expect refused.text_at("code") == "stale" and refused.int_at("version") == 1
     expect refused.json_at("conflicts")
       == `[{"dancer_id":3,"count":8,"was":null,"now":{"x":100,"y":0},"proposed":null}]`
 
-    solo.make([removal(solo.troupe.ann, 8)])
-    expect solo.approve().status() == 200
+    solo.make([removal(solo.p, 8)])
+    expect solo.approve(revision).status() == 200
   })
 }
 
 test "an old revision isn't stale once it has all been placed, and nor is a new one like it" {
   is_proposed_again = each(false, true)
-  with_earlier(1, solo => {
-    Troupe { choreographer, captain, ann, .. } = solo.troupe
+  with_earlier(1, (solo, revision) => {
+    ann = solo.p
     same = [at(ann, 8, 200, 0), at(ann, 16, 200, 100)]
     if is_proposed_again {
-      expect decide(choreographer, propose(captain, 1, same).int_at("id"), "approve").status()
-        == 200
+      expect solo.approve(solo.suggest(same)).status() == 200
     } else {
       solo.make(same)
     }
 
-    expect solo.approve().status() == 200
+    expect solo.approve(revision).status() == 200
   })
 }
 
@@ -226,13 +207,13 @@ test "an old revision isn't stale once it has all been placed, and nor is a new 
 test "an approval that goes stale as it arrives never discards the newer placement" {
   (is_overwrite, is_rival_revision) = (each(false, true), each(false, true))
   with_server(() => {
-    solo = Solo()
-    Troupe { choreographer, captain, ann, .. } = solo.troupe
+    (solo, revision) = set_up_solo()
+    Troupe { choreographer, ann, .. } = solo.troupe
     (second, newer) = (add_member(choreographer, "Two", "choreographer"), [at(ann, 8, 0, 300)])
     if is_overwrite { solo.make([at(ann, 8, 0, 200)]) }
-    rival = propose(captain, solo.routine, newer).int_at("id")
+    rival = solo.suggest(newer)
     replies = simulate(only: [], () => tasks.map_index(2, i => match i {
-      0 => solo.approve(if is_overwrite { "?overwrite=2" } else { "" })
+      0 => solo.approve(revision, if is_overwrite { "?overwrite=2" } else { "" })
       _ if is_rival_revision => decide(second, rival, "approve")
       else => place(second, solo.routine, newer)
     }))

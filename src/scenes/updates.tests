@@ -4,42 +4,31 @@ import keys
 import tasks
 import server/scenarios { Reply, anonymous }
 import /src/main { fake_keys, with_server }
-import ./people { Person, Troupe, add_member, add_team, add_troupe, admin, set_role }
-import ./requests { at, decide, place, plan, post_routine, propose, removal }
+import ./people { Person, Troupe, add_team, admin, set_role }
+import ./requests { at, decide, place, plan, post_routine, removal }
+import ./stages { Stage }
 
 with scenarios
 with Keys, keys.KeyChecks = fake_keys()
 
-// A routine at version 5. P is in versions 1, 3 and 5, and Q in version 2. Version 3 approved the
-// revision, and version 4 set the tempo. T was never placed.
-data Rehearsal { troupe: Troupe, routine: Int, revision: Int, p: Person, q: Person, t: Person }
-
-fn Rehearsal.new() -> Rehearsal {
-  troupe = add_troupe()
-  Troupe { choreographer, captain, ann: p, bo: q } = troupe
-  routine = post_routine(choreographer, "Finale").int_at("id")
-  _ = place(choreographer, routine, [at(p, 0, 0, 0), at(p, 8, 100, 0)])
-  _ = place(choreographer, routine, [at(q, 0, 0, 300)])
-  revision = propose(captain, routine, [at(p, 8, 200, 0)]).int_at("id")
-  _ = decide(choreographer, revision, "approve")
-  _ = choreographer.client.patch("/routines/{routine}/limits", `{"tempo":100}`)
-  expect place(choreographer, routine, [removal(p, 8)]).int_at("version") == 5
-  Rehearsal { routine, revision, p, q, t: add_member(choreographer, "Tam", "dancer"), troupe }
+// A routine at version 5. P is in versions 1, 3 and 5, and Q in version 2. Version 3 approved
+// revision 1, and version 4 set the tempo. T was never placed.
+fn rehearse() -> Stage {
+  it = Stage()
+  it.make([at(it.p, 0, 0, 0), at(it.p, 8, 100, 0)])
+  it.make([at(it.q, 0, 0, 300)])
+  _ = it.approve(it.suggest([at(it.p, 8, 200, 0)]))
+  _ = it.set_limits(`{"tempo":100}`)
+  it.make([removal(it.p, 8)])
+  expect it.read("").int_at("version") == 5
+  it
 }
 
-fn Rehearsal.make(self, each_change: [Text]) {
-  expect place(@troupe.choreographer, @routine, each_change).status() == 200
-}
-
-fn Rehearsal.adopt(self, body: Str) {
-  expect @troupe.choreographer.client.post("/routines/{@routine}/adopt", body).status() == 200
-}
-
-fn Rehearsal.updates(self, of: Person, query: Str = "") -> Reply {
+fn Stage.updates(self, of: Person, query: Str = "") -> Reply {
   of.client.get("/routines/{@routine}/my-updates{query}")
 }
 
-fn Rehearsal.version(self, number: Int) -> Reply {
+fn Stage.version(self, number: Int) -> Reply {
   @troupe.choreographer.client.get("/routines/{@routine}/versions/{number}")
 }
 
@@ -56,12 +45,12 @@ fn from_to(first: Int, last: Int) -> List<Int> { List.filled_by(last + 1 - first
 
 test "a member gets the versions that have a change for them, as the history gives them" {
   with_server(() => {
-    it = Rehearsal()
+    it = rehearse()
     page = it.updates(it.p)
     expect numbers_in(page) == [1, 3, 5]
     for i, number in [1, 3, 5] { expect page.json_at("items.{i}") == it.version(number).body }
     expect page.int_at("items.0.changes.size") == 2
-    expect page.int_at("items.1.version.revision_id") == it.revision
+    expect page.int_at("items.1.version.revision_id") == 1
     expect page.int_at("items.1.version.limits.tempo") == 120
     expect page.int_at("items.2.version.limits.tempo") == 100
     expect page.json_at("items.2.changes") == "[{removal(it.p, 8)}]"
@@ -71,7 +60,7 @@ test "a member gets the versions that have a change for them, as the history giv
 
 test "only the versions after `since` are listed, and it has to be a whole number in range" {
   with_server(() => {
-    it = Rehearsal()
+    it = rehearse()
     since = [0, 1, 2, 3, 4, 5, 6, 1_000_000_000]
     expect since.map(number => numbers_in(it.updates(it.p, "?since={number}")))
       == [[1, 3, 5], [3, 5], [3, 5], [5], [5], [], [], []]
@@ -85,16 +74,16 @@ test "only the versions after `since` are listed, and it has to be a whole numbe
 
 test "what's only proposed, tried, declined or rejected isn't listed, but an adoption is" {
   with_server(() => {
-    it = Rehearsal()
-    (Troupe { choreographer, captain, .. }, p) = (it.troupe, it.p)
-    wanted = propose(captain, it.routine, [at(p, 16, 0, 100)]).int_at("id")
-    expect captain.client.post("/routines/{it.routine}/trial", plan([wanted])).status() == 200
-    unwanted = propose(captain, it.routine, [at(p, 24, 0, -100)]).int_at("id")
+    it = rehearse()
+    (choreographer, p) = (it.troupe.choreographer, it.p)
+    wanted = it.suggest([at(p, 16, 0, 100)])
+    expect it.trial(plan([wanted])).status() == 200
+    unwanted = it.suggest([at(p, 24, 0, -100)])
     expect decide(choreographer, unwanted, "decline").status() == 200
     expect place(choreographer, it.routine, [at(p, 0, 0, 290)]).text_at("code") == "too_close"
     expect numbers_in(it.updates(p, "?since=5")) == []
 
-    it.adopt(plan([wanted], [at(p, 24, 100, 100)]))
+    expect it.adopt(plan([wanted], [at(p, 24, 100, 100)])).status() == 200
     page = it.updates(p, "?since=5")
     expect numbers_in(page) == [6] and page.json_at("items.0.version.revision_ids") == "[{wanted}]"
     expect page.json_at("items.0.changes") == "[{at(p, 16, 0, 100)},{at(p, 24, 100, 100)}]"
@@ -103,9 +92,9 @@ test "what's only proposed, tried, declined or rejected isn't listed, but an ado
 
 test "a change that alters nothing is listed, but an empty plan isn't" {
   with_server(() => {
-    it = Rehearsal()
+    it = rehearse()
     it.make([at(it.p, 0, 0, 0)])
-    it.adopt(plan([]))
+    expect it.adopt(plan([])).status() == 200
     expect numbers_in(it.updates(it.p, "?since=5")) == [6]
     expect numbers_in(it.updates(it.q, "?since=5")) == []
   })
@@ -113,9 +102,9 @@ test "a change that alters nothing is listed, but an empty plan isn't" {
 
 test "updates are one routine's, and only its team can ask" {
   with_server(() => {
-    first = Rehearsal()
+    first = rehearse()
     routine = post_routine(first.troupe.choreographer, "Encore").int_at("id")
-    second = Rehearsal { ..copy first, routine }
+    second = Stage { ..copy first, routine }
     second.make([at(first.t, 0, 0, 0)])
     expect numbers_in(second.updates(first.t)) == [1] and numbers_in(second.updates(first.p)) == []
     expect numbers_in(first.updates(first.t)) == []
@@ -130,7 +119,7 @@ test "updates are one routine's, and only its team can ask" {
 
 test "a captain or a choreographer gets each of their versions whole" {
   with_server(() => {
-    it = Rehearsal()
+    it = rehearse()
     Troupe { choreographer, captain, .. } = it.troupe
     it.make([at(captain, 0, 300, 300), at(it.q, 0, 0, 400)])
     page = it.updates(captain)
@@ -145,14 +134,11 @@ test "a captain or a choreographer gets each of their versions whole" {
 
 test "a dancer gets only their own changes, in their order, and the rest of the version as it is" {
   with_server(() => {
-    it = Rehearsal()
-    (p, q, captain) = (it.p, it.q, it.troupe.captain)
+    it = rehearse()
+    Stage { p, q, .. } = it
     it.make([at(p, 16, 0, 50), at(q, 8, 0, 400), at(p, 8, 0, 20), removal(q, 0)])
-    ids = [at(p, 24, 0, 70), at(q, 24, 0, 500)].map(change => {
-      propose(captain, it.routine, [change]).int_at("id")
-    })
-
-    it.adopt(plan(ids, [at(it.t, 0, 900, 900)]))
+    ids = [at(p, 24, 0, 70), at(q, 24, 0, 500)].map(change => it.suggest([change]))
+    expect it.adopt(plan(ids, [at(it.t, 0, 900, 900)])).status() == 200
     page = it.updates(p, "?since=5")
     expect numbers_in(page) == [6, 7]
     expect page.json_at("items.0.changes") == "[{at(p, 16, 0, 50)},{at(p, 8, 0, 20)}]"
@@ -165,7 +151,7 @@ test "a dancer gets only their own changes, in their order, and the rest of the 
 
 test "a captain who becomes a dancer no longer gets the others' changes" {
   with_server(() => {
-    it = Rehearsal()
+    it = rehearse()
     Troupe { choreographer, captain, .. } = it.troupe
     it.make([at(captain, 0, 300, 300), at(it.q, 0, 0, 400)])
     expect set_role(choreographer, captain, "dancer").status() == 200
@@ -178,7 +164,7 @@ test "a captain who becomes a dancer no longer gets the others' changes" {
 test "updates come in pages" {
   set_time_limit(2m)
   with_server(() => {
-    it = Rehearsal()
+    it = rehearse()
     for count in 1..=120 { it.make([at(it.q, count, 0, 300)]) }
 
     first = it.updates(it.q)
@@ -197,7 +183,7 @@ test "updates come in pages" {
 test "a member who catches up while versions are being made misses none, and gets none twice" {
   set_time_limit(5m)
   with_server(() => {
-    it = Rehearsal()
+    it = rehearse()
     parts = simulate(only: [], () => tasks.map_index(4, i => {
       if i < 3 {
         it.make([at(it.q, i + 1, 0, 300)])
