@@ -61,20 +61,29 @@ test "the database refuses to alter a revision, or to part its approval from its
   })
 }
 
-// Approves a revision by hand, with a version of this routine that lacks the change at `omitted`,
+type Approving = alone | in_plan
+
+// Approves a revision by hand, with version 98 of this routine. That lacks the change at `omitted`,
 // if there is one.
-fn forge_approval(revision: Int, routine: Int, omitted: Int, status: Str = "approved") {
+fn forge(how: Approving, revision: Int, routine: Int, omitted: Int, status: Str = "approved") {
+  revision_id = if how is :alone { some(revision) } else { none }
   with db.Pool = db.new_pool(), db.Db = test_db.of_scene() {
     db.transaction(tx => {
       tx.execute("""
         insert into routine_version
           (team_id, routine_id, version, made_by, revision_id, tempo, min_spacing, top_speed, changes)
-        select team_id, {routine}, 99, proposed_by, id, 120, 50, 300, changes - {omitted}::int
+        select team_id, {routine}, 98, proposed_by, {revision_id}::bigint, 120, 50, 300,
+          changes - {omitted}::int
         from revision where id = {revision}
         """)
-      tx.execute(
-        "update revision set status = {status}, decided_by = proposed_by where id = {revision}"
-      )
+      if how is :in_plan {
+        tx.execute("insert into adopted_revision values (1, {routine}, 98, {revision})")
+      }
+
+      tx.execute("""
+        update revision set status = {status}, decided_by = proposed_by
+        where id = {revision} and status = 'pending'
+        """)
     })
   }
 }
@@ -85,35 +94,16 @@ test "the database refuses to rewrite history, or to record anything but the who
     (id, other) = (add_duet(troupe), add_duet(troupe))
     moves = [at(troupe.ann, 8, 0, 0), removal(troupe.bo, 0)]
     revision = propose(troupe.captain, id, moves).int_at("id")
-    expect forge_approval(revision, other, 2) fails _
-    expect forge_approval(revision, id, 1) fails _
-    expect forge_approval(revision, id, 2, "declined") fails _
-    expect forge_approval(revision, id, 2) succeeds
+    expect forge(:alone, revision, other, 2) fails _
+    expect forge(:alone, revision, id, 1) fails _
+    expect forge(:alone, revision, id, 2, "declined") fails _
+    expect forge(:alone, revision, id, 2) succeeds
 
     with db.Pool = db.new_pool(), db.Db = test_db.of_scene() {
       expect db.execute("update routine_version set changes = '[]' where version = 1") fails _
       expect db.execute("delete from routine_version where version = 1") fails _
     }
   })
-}
-
-// Adopts a revision by hand, as `forge_approval` approves one.
-fn forge_adoption(revision: Int, routine: Int, omitted: Int, status: Str = "approved") {
-  with db.Pool = db.new_pool(), db.Db = test_db.of_scene() {
-    db.transaction(tx => {
-      tx.execute("""
-        insert into routine_version
-          (team_id, routine_id, version, made_by, tempo, min_spacing, top_speed, changes)
-        select team_id, {routine}, 98, proposed_by, 120, 50, 300, changes - {omitted}::int
-        from revision where id = {revision}
-        """)
-      tx.execute("insert into adopted_revision values (1, {routine}, 98, {revision})")
-      tx.execute("""
-        update revision set status = {status}, decided_by = proposed_by
-        where id = {revision} and status = 'pending'
-        """)
-    })
-  }
 }
 
 test "the database refuses to adopt part of a revision, or one that's applied already" {
@@ -124,11 +114,11 @@ test "the database refuses to adopt part of a revision, or one that's applied al
     applied = propose(troupe.captain, id, moves).int_at("id")
     revision = propose(troupe.captain, id, moves).int_at("id")
     expect decide(troupe.choreographer, applied, "approve").status() == 200
-    expect forge_adoption(applied, id, 2) fails _
-    expect forge_adoption(revision, other, 2) fails _
-    expect forge_adoption(revision, id, 1) fails _
-    expect forge_adoption(revision, id, 2, "declined") fails _
-    expect forge_adoption(revision, id, 2) succeeds
+    expect forge(:in_plan, applied, id, 2) fails _
+    expect forge(:in_plan, revision, other, 2) fails _
+    expect forge(:in_plan, revision, id, 1) fails _
+    expect forge(:in_plan, revision, id, 2, "declined") fails _
+    expect forge(:in_plan, revision, id, 2) succeeds
 
     shown = troupe.captain.client.get("/routines/{id}/versions/98")
     expect shown.json_at("version.revision_ids") == "[{revision}]"
