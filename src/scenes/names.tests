@@ -88,6 +88,14 @@ test "one space, or a tab and a line break, is a blank name" {
   with_server(() => expect_name_needs_a_letter(each(" ", "\t\n")))
 }
 
+test "a zero-width space isn't a blank name" {
+  with_server(() => {
+    body = json.object().put("name", "\u{200b}").put("role", "dancer").finish()
+    added = add_team("Comets").client.post("/members", body)
+    expect added.status() == 201 and added.text_at("name") == "\u{200b}"
+  })
+}
+
 const blank_team: Sql = """
   insert into team (name) values (' ');
   insert into member (team_id, name, role) values (1, ' ', 'choreographer');

@@ -3,10 +3,11 @@ import json
 import keys
 import server/scenarios
 import /src/main { fake_keys, with_server }
-import ./people { Troupe, add_team, add_troupe }
+import ./people { Troupe, add_team, add_troupe, member_with_id }
 import ./requests {
   add_duet, at, chart, decide, limits, own_path, place, post_routine, propose, removal,
 }
+import ./stages { Stage }
 
 with scenarios
 with Keys, keys.KeyChecks = fake_keys()
@@ -123,6 +124,17 @@ test "new limits are refused if the routine as it stands would break them" {
   })
 }
 
+test "setting no limit makes a version, but a null or unknown one is refused" {
+  with_server(() => {
+    stage = Stage()
+    unchanged = stage.set_limits("\{}")
+    expect unchanged.status() == 200 and unchanged.int_at("version") == 1
+    expect unchanged.json_at("limits") == limits()
+    for bad in [`{"tempo":null}`, `{"pace":90}`] { expect stage.set_limits(bad).status() == 400 }
+    expect stage.read("").int_at("version") == 1
+  })
+}
+
 test "a change that makes no sense is refused, with its field" {
   with_server(() => {
     (troupe, rival) = (add_troupe(), add_team("Rockets"))
@@ -141,6 +153,24 @@ test "a change that makes no sense is refused, with its field" {
 
     expect place(choreographer, id, []).status() == 400
     expect own_path(ann, id) == `[{"count":0,"x":-200,"y":0}]`
+  })
+}
+
+test "of several faults in a list of changes, the first is named" {
+  with_server(() => {
+    Stage { troupe, routine, p, .. } = Stage()
+    (good, stranger) = (at(p, 0, 0, 0), at(member_with_id(99), 0, 0, 0))
+    spotless = json.object().put("dancer_id", p.id).put("count", 0).finish()
+    for (sent, field, reason) in [
+      ([good, good, stranger], "count", "An earlier change"),
+      ([good, stranger, good], "dancer_id", "isn't on the team"),
+      ([good, spotless, good], "spot", "needs a spot"),
+      ([good, removal(p, 0), stranger], "count", "An earlier change"),
+      ([good, removal(p, 4), good], "count", "no placement there"),
+    ] {
+      refused = place(troupe.choreographer, routine, sent)
+      expect refused.text_at("field") == "changes[1].{field}" and refused.contains(reason)
+    }
   })
 }
 

@@ -85,6 +85,29 @@ test "a spell ends at an instant at exactly the spacing" {
   })
 }
 
+// A rejection stops at the first stretch that's too close, but a trial follows the whole spell.
+test "a rejection and a trial can name different moments of one spell" {
+  with_server(() => {
+    stage = Stage()
+    Stage { p, q, troupe, .. } = stage
+    passing: List<Text> = [at(p, 0, 0, 0), at(q, 0, -200, 30), at(q, 4, -20, 30), at(q, 8, 140, 30)]
+    standing: List<Text> = [at(p, 6, 0, 0), at(q, 10, 30, 0)]
+    for (near, count, distance, closest) in [
+      (passing, 4, "36.056", 4.5),
+      (standing, 6, "30", 0.0),
+    ] {
+      expect spells_in(stage.trial(plan([], near))) == [(p.id, q.id, closest, 30.0)]
+      for refused in [
+        place(troupe.choreographer, stage.routine, near),
+        stage.adopt(plan([], near)),
+      ] {
+        expect_refusal(refused, "too_close")
+        expect refused.int_at("count") == count and refused.json_at("distance") == distance
+      }
+    }
+  })
+}
+
 test "only the first thousand hazards are listed" {
   with_server(() => {
     stage = Stage()
@@ -227,6 +250,22 @@ test "a plan's hazards come before its conflicts, which only the present version
   })
 }
 
+test "a revision whose removal has been made already is adopted whole" {
+  with_server(() => {
+    stage = Stage()
+    p = stage.p
+    stage.make([at(p, 0, 0, 0), at(p, 8, 100, 0)])
+    moves = [removal(p, 8), at(p, 16, 0, 100)]
+    r = stage.suggest(moves)
+    stage.make([removal(p, 8)])
+
+    expect stage.trial(plan([r])).body == all_clear(2)
+    expect stage.adopt(plan([r])).int_at("version") == 3
+    expect stage.read("/versions/3").json_at("changes") == "[{moves.join(",")}]"
+    expect own_path(p, stage.routine) == `[{"count":0,"x":0,"y":0},{"count":16,"x":0,"y":100}]`
+  })
+}
+
 test "only a choreographer adopts, and not a plan with a withdrawn revision" {
   with_server(() => {
     stage = Stage()
@@ -260,6 +299,23 @@ test "changes that ask different things for one dancer and count overlap" {
 
     expect stage.send(route, plan([r, u], [removal(q, 0), at(q, 0, 0, 900)])).json_at("overlaps")
       == `[{"dancer_id":3,"count":8},{"dancer_id":4,"count":0}]`
+  })
+}
+
+test "a plan may repeat a change, but can't remove a placement that only its revision adds" {
+  with_server(() => {
+    stage = Stage()
+    (p, twice) = (stage.p, [at(stage.p, 0, 0, 0), at(stage.p, 0, 0, 0)])
+    placed = place(stage.troupe.choreographer, stage.routine, twice)
+    expect placed.status() == 400 and placed.text_at("field") == "changes[1].count"
+    expect stage.adopt(plan([], twice)).int_at("version") == 1
+    expect stage.read("/versions/1").json_at("changes") == "[{twice[0]}]"
+
+    undone = plan([stage.suggest([at(p, 8, 100, 0)])], [removal(p, 8)])
+    for route in plan_routes {
+      refused = stage.send(route, undone)
+      expect refused.status() == 400 and refused.text_at("field") == "changes[0].count"
+    }
   })
 }
 

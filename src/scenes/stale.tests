@@ -119,6 +119,14 @@ test "approval's other refusals come before stale, with or without overwrite" {
   })
 }
 
+test "a bad `overwrite` is refused before the revision is looked up" {
+  with_server(() => {
+    stage = Stage()
+    expect stage.approve(99, "?overwrite=yes").status() == 400
+    expect stage.approve(99, "?overwrite=1").status() == 404
+  })
+}
+
 // ## Revisions from before baselines were kept
 
 // As in `set_up_solo`, P goes to (100, 0) on count 8 at version 1. Revision 1 changes that, and

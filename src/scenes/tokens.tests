@@ -80,6 +80,18 @@ test "a demoted choreographer keeps their own token, and no other that comes fro
   })
 }
 
+test "revoking a member who has no token still ends those that come from them" {
+  with_server(() => {
+    a = add_team("Comets")
+    (b, x) = (add_member(a, "B", "choreographer"), add_member(a, "X", "choreographer"))
+    q = add_member(b, "Q", "dancer")
+    expect issue(x, b).status() == 201
+    expect signed_out(revoke(a, x)) == [b.id, x.id] and statuses([q]) == [200]
+    expect signed_out(revoke(a, b)) == [q.id] and statuses([q]) == [401]
+    expect let_in_by_admin(b).client.get("/me").text_at("role") == "choreographer"
+  })
+}
+
 test "a successor needs a token from the admin to remove the choreographer who let them in" {
   with_server(() => {
     (a, b, c, p, q) = add_chain()
@@ -188,5 +200,12 @@ test "a request to sign a team out that's refused, or doesn't ask to, ends no ot
 
     expect statuses([let_in_by_admin(a)]) == [200]
     expect statuses(team) == [401, 200, 200, 200, 200]
+  })
+}
+
+test "a bad `sign_out` is refused before the choreographer is looked up" {
+  with_server(() => {
+    expect issue_by_admin(member_with_id(99), "?sign_out=yes").status() == 400
+    expect sign_team_out(member_with_id(99)).status() == 404
   })
 }

@@ -159,6 +159,17 @@ test "a captain who becomes a dancer no longer gets the others' changes" {
   })
 }
 
+test "a dancer who becomes a captain gets the others' changes too, in the order sent" {
+  with_server(() => {
+    it = Stage()
+    both = [at(it.p, 0, 0, 0), at(it.q, 0, 200, 0)]
+    it.make(both)
+    expect it.updates(it.p).json_at("items.0.changes") == "[{both[0]}]"
+    expect set_role(it.troupe.choreographer, it.p, "captain").status() == 200
+    expect it.updates(it.p).json_at("items.0.changes") == "[{both.join(",")}]"
+  })
+}
+
 // ## Pages
 
 test "updates come in pages" {
