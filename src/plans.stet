@@ -16,11 +16,12 @@ import ./charts { Change, Chart, Limits }
 import ./hazards
 import ./members { Named }
 import ./merging
-import ./refusals { PlanConflict, Refusal }
-import ./revisions { Approval, Status, StoredRevision }
+import ./refusals { Refusal }
+import ./revisions { Status, StoredRevision }
 import ./routines { Routine }
 import ./spacing { Spacing }
 import ./speed { Speed, Tempo }
+import ./stale { Overwrite, PlanConflict }
 
 const max_revisions = 100
 const max_hazards = 1_000
@@ -209,12 +210,12 @@ fn Draft.judge(self) -> Trial {
 
 // ## Adopting
 
-// As in an approval, hazards come before conflicts, and a refusal leaves every revision pending.
+// A refusal leaves every revision pending.
 fn adopt(
   caller: Choreographer,
   edit tx: Tx,
   id: Id<Routines>,
-  approval: Approval,
+  overwrite: Overwrite,
   sent: SentPlan,
 ) -> Routine {
   // What's made is the plan that was sent, read against the chart that it changes.
@@ -231,18 +232,17 @@ fn adopt(
   // Nothing that conflicts is replaced, unless that was asked for on the routine's present version.
   claim before book.revise(_, _, target, chart, _, _, _) {
     last read_plan returned plan
-      and (approval.may_overwrite(target.version)
+      and (overwrite.allows(target.version)
         or every pending in plan.revisions { pending.conflicts_with(chart).is_empty() })
   }
 
   routine = routines.find(caller.member, edit tx, id)
   current = book.load(caller.lead(), edit tx, routine)
   plan = read_plan(caller.lead(), edit tx, routine, current, sent)
-  conflicting = plan.conflicts_with(current)
-  if not conflicting.is_empty() and not approval.may_overwrite(routine.version) {
-    _ = book.require_safe(caller.lead(), edit tx, plan.outcome(current))
-    fail refusals.of_plan_conflicts(conflicting, routine.version)
-  }
+  found = stale.Conflicts.of_plan(plan.conflicts_with(current))
+  stale.refuse_conflicts(caller.lead(), edit tx, found, routine.version, overwrite, () => {
+    plan.outcome(current)
+  })
 
   ids = plan.revisions.map(pending => pending.revision.id)
   saved = book.revise(caller, edit tx, routine, current, plan.limits, plan.changes, :in_plan(ids))

@@ -1,15 +1,13 @@
 // What a caller is told when their change is unsafe, contradicts itself or discards newer work.
 import error
-import format
 import json { Json }
 import server/db { Tx }
 import server/http
-import server/row_ids { Id }
-import ./access { Member, Revisions }
+import ./access { Member }
 import ./charts { Hazard, Limits }
-import ./conflicts { Conflict }
 import ./members { Named }
 import ./merging { Overlap }
+import ./stale { Conflicts }
 
 // A collision has a count and a distance. A sprint lasts from count to until_count, at a speed.
 pub data Refusal is Json {
@@ -90,18 +88,20 @@ data Stale<C> { error: Text, code: Text, version: Int, conflicts: List<C> }
 Stale<C: Json> is Json
 
 // `version` is the routine's present one.
-pub fn of_conflicts(take conflicts: List<Conflict>, version: Int) -> error.Error {
-  advice = "Placements that this revision changes have changed since it was proposed. "
-    + "To replace them anyway, approve it with ?overwrite={version}."
-  of_stale(advice, conflicts, version)
-}
-
-pub data PlanConflict is Json { revision_id: Id<Revisions>, conflict: format.Flat<Conflict> }
-
-pub fn of_plan_conflicts(take conflicts: List<PlanConflict>, version: Int) -> error.Error {
-  advice = "Placements that this plan's revisions change have changed since those were proposed. "
-    + "To replace them anyway, adopt it with ?overwrite={version}."
-  of_stale(advice, conflicts, version)
+pub fn of_conflicts(take conflicts: Conflicts, version: Int) -> error.Error {
+  match take conflicts {
+    :of_revision(listed) => {
+      advice = "Placements that this revision changes have changed since it was proposed. "
+        + "To replace them anyway, approve it with ?overwrite={version}."
+      of_stale(advice, listed, version)
+    }
+    :of_plan(listed) => {
+      advice =
+        "Placements that this plan's revisions change have changed since those were proposed. "
+          + "To replace them anyway, adopt it with ?overwrite={version}."
+      of_stale(advice, listed, version)
+    }
+  }
 }
 
 fn of_stale<C: Json + Owned>(
@@ -109,8 +109,8 @@ fn of_stale<C: Json + Owned>(
   take conflicts: List<C>,
   version: Int,
 ) -> error.Error {
-  stale = Stale { error: advice, code: "stale", version, conflicts }
-  error.with_attachment(error.conflict("stale"), attachment, json.encode(stale).into_bytes())
+  body = Stale { error: advice, code: "stale", version, conflicts }
+  error.with_attachment(error.conflict("stale"), attachment, json.encode(body).into_bytes())
 }
 
 // Makes the response for every failure.

@@ -1,5 +1,4 @@
 // Captains propose revisions, for a choreographer to decide on.
-import big
 import error
 import json { Json }
 import sql { Row }
@@ -15,8 +14,8 @@ import ./charts { Chart, is_placed_after }
 import ./conflicts { Baseline, Conflict }
 import ./members { Paging }
 import ./paths { Mark }
-import ./refusals
 import ./routines
+import ./stale { Overwrite }
 
 pub fn add_routes(edit router: http.Router<Bearer>) {
   router.query("GET /routines/:id/revisions", list_revisions)
@@ -177,20 +176,14 @@ pub fn decide(
     """))
 }
 
-// `overwrite` is the routine's version whose conflicting placements may be replaced. It can be any
-// whole number, however large.
-pub data Approval { overwrite: big.Integer? = none }
-pub Approval is http.Query { null_is_none = false }
-
-pub fn Approval.may_overwrite(self, version: Int) -> Bool {
-  claim result == (@overwrite is some(asked) and asked.value() == version)
-
-  @overwrite is some(asked) and asked.to_int() == some(version)
-}
-
 // The routine may have changed since the proposal, so it's checked again, for hazards and then for
 // conflicts. If that fails, the revision stays pending.
-fn approve(caller: Choreographer, edit tx: Tx, id: Id<Revisions>, approval: Approval) -> Revision {
+fn approve(
+  caller: Choreographer,
+  edit tx: Tx,
+  id: Id<Revisions>,
+  overwrite: Overwrite,
+) -> Revision {
   // It's made to the routine that it was proposed for.
   claim before book.revise(_, _, _, _, _, _, _) {
     last find_pending returned pending
@@ -202,19 +195,17 @@ fn approve(caller: Choreographer, edit tx: Tx, id: Id<Revisions>, approval: Appr
   claim before book.revise(_, _, target, chart, _, made, _) {
     last find_pending returned pending
       and made == changes.from_store(pending.changes)
-      and (approval.may_overwrite(target.version) or pending.conflicts_with(chart).is_empty())
+      and (overwrite.allows(target.version) or pending.conflicts_with(chart).is_empty())
   }
 
   pending = find_pending(caller.lead(), edit tx, id)
   routine = routines.find(caller.member, edit tx, pending.revision.routine_id)
   current = book.load(caller.lead(), edit tx, routine)
   proposed = changes.from_store(pending.changes)
-  conflicting = pending.conflicts_with(current)
-  if not conflicting.is_empty() and not approval.may_overwrite(routine.version) {
-    // A refusal that overwriting wouldn't get past comes first.
-    _ = book.require_safe(caller.lead(), edit tx, current.revised(proposed))
-    fail refusals.of_conflicts(conflicting, routine.version)
-  }
+  found = stale.Conflicts.of_revision(pending.conflicts_with(current))
+  stale.refuse_conflicts(caller.lead(), edit tx, found, routine.version, overwrite, () => {
+    current.revised(proposed)
+  })
 
   _ = book.revise(caller, edit tx, routine, current, routine.limits, proposed, :alone(id))
   decide(caller.member, edit tx, caller.revisions(), id, :approved)
