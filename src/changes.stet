@@ -26,47 +26,74 @@ pub data SentChange is Json { dancer_id: Int, count: Count, spot: Spot?? }
 
 pub type SentChanges = List<SentChange> where 1 <= it.size <= book.max_changes
 
+spec fn is_as_sent(changes: [Change], sent: [SentChange]) -> Bool {
+  changes.size == sent.size and every i, change in changes {
+    change.dancer_id == sent[i].dancer_id
+      and change.count == sent[i].count
+      and sent[i].spot == some(change.spot)
+  }
+}
+
 // Fails unless each is for one of the team's members, and removes only a placement that the chart
-// has. Two for one dancer and count are refused too, unless the caller will merge them.
-pub fn read_for(
+// has.
+pub fn read_all(caller: Member, edit tx: Tx, sent: [SentChange], chart: Chart) -> List<Change> {
+  claim if succeeds { is_as_sent(result, sent) }
+
+  on_team = members_among(caller, edit tx, sent)
+  var changes = List<Change>()
+  for index, one in sent {
+    change = read_one(index, one, on_team)
+    require_removable(index, change, chart)
+    changes.push(change)
+  }
+
+  changes
+}
+
+// The same, but it also refuses two for one dancer and count. The first fault is the one that's
+// named, so that can't be left until the rest have been read.
+pub fn read_distinct(
   caller: Member,
   edit tx: Tx,
   sent: [SentChange],
   chart: Chart,
-  allows_repeats: Bool = false,
 ) -> List<Change> {
-  claim if succeeds {
-    result.size == sent.size and every i, change in result {
-      change.dancer_id == sent[i].dancer_id
-        and change.count == sent[i].count
-        and sent[i].spot == some(change.spot)
-    }
-  }
+  claim if succeeds { is_as_sent(result, sent) }
 
-  ids = sent.map(change => change.dancer_id)
-  on_team = Set.of(tx.all<Int>("select id from {caller.roster()} where id = any({ids})"))
-
+  on_team = members_among(caller, edit tx, sent)
   var changes = List<Change>(), seen = Set<(Int, Int)>()
-  for index, change in sent {
-    SentChange { dancer_id, count, spot: sent_spot } = change
-    spot = sent_spot else fail invalid(index, "spot", "A change needs a spot, or null.")
-    if not on_team.has(dancer_id) {
-      fail invalid(index, "dancer_id", "That dancer isn't on the team.")
-    }
-
-    if not allows_repeats and seen.has((dancer_id, count)) {
+  for index, one in sent {
+    change = read_one(index, one, on_team)
+    if seen.has((change.dancer_id, change.count)) {
       fail invalid(index, "count", "An earlier change is for the same dancer and count.")
     }
 
-    if spot is none and not (chart.paths.get(dancer_id) is some(path) and path.has_mark(count)) {
-      fail invalid(index, "count", "That dancer has no placement there to remove.")
-    }
-
-    seen.add((dancer_id, count))
-    changes.push(Change { dancer_id, count, spot })
+    require_removable(index, change, chart)
+    seen.add((change.dancer_id, change.count))
+    changes.push(change)
   }
 
   changes
+}
+
+fn members_among(caller: Member, edit tx: Tx, sent: [SentChange]) -> Set<Int> {
+  ids = sent.map(change => change.dancer_id)
+  Set.of(tx.all<Int>("select id from {caller.roster()} where id = any({ids})"))
+}
+
+fn read_one(index: Int, sent: SentChange, on_team: Set<Int>) -> Change {
+  spot = sent.spot else fail invalid(index, "spot", "A change needs a spot, or null.")
+  if not on_team.has(sent.dancer_id) {
+    fail invalid(index, "dancer_id", "That dancer isn't on the team.")
+  }
+
+  Change { dancer_id: sent.dancer_id, count: sent.count, spot }
+}
+
+fn require_removable(index: Int, change: Change, chart: Chart) {
+  if change.spot is none and chart.spot_of(change.dancer_id, change.count) is none {
+    fail invalid(index, "count", "That dancer has no placement there to remove.")
+  }
 }
 
 fn invalid(index: Int, field: Str, take reason: error.Sentence) -> error.Error {

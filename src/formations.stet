@@ -51,7 +51,7 @@ data Placements is Json { changes: SentChanges }
 fn place(caller: Choreographer, edit tx: Tx, id: Id<Routines>, sent: Placements) -> Routine {
   // All that was sent is made, and the limits stay as they are.
   claim before book.revise(_, _, target, _, limits, made, _) {
-    last changes.read_for(_, _, asked, _, _) returned accepted
+    last changes.read_distinct(_, _, asked, _) returned accepted
       and asked == sent.changes
       and made == accepted
       and limits == target.limits
@@ -59,7 +59,7 @@ fn place(caller: Choreographer, edit tx: Tx, id: Id<Routines>, sent: Placements)
 
   routine = routines.find(caller.member, edit tx, id)
   current = book.load(caller.lead(), edit tx, routine)
-  wanted = changes.read_for(caller.member, edit tx, sent.changes, current)
+  wanted = changes.read_distinct(caller.member, edit tx, sent.changes, current)
   book.revise(caller, edit tx, routine, current, routine.limits, wanted)
 }
 

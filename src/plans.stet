@@ -91,7 +91,7 @@ fn read_plan(caller: Lead, edit tx: Tx, routine: Routine, current: Chart, sent: 
   }
 
   claim if succeeds {
-    last changes.read_for(_, _, further, _, _) returned accepted
+    last changes.read_all(_, _, further, _) returned accepted
       and further == sent.changes
       and (every change in accepted { result.changes.has(change) })
       and every change in result.changes {
@@ -102,7 +102,7 @@ fn read_plan(caller: Lead, edit tx: Tx, routine: Routine, current: Chart, sent: 
 
   claim if succeeds { result.revisions.size == sent.revisions.size }
 
-  var asked = changes.read_for(caller.member, edit tx, sent.changes, current, allows_repeats: true)
+  var asked = changes.read_all(caller.member, edit tx, sent.changes, current)
   require_readable(caller, edit tx, routine, sent)
 
   var included = List<StoredRevision>()

@@ -54,7 +54,7 @@ data Proposal is Json { note: Note = "", changes: SentChanges }
 fn propose(caller: Captain, edit tx: Tx, id: Id<Routines>, sent: Proposal) -> Created<Revision> {
   // The changes that are kept are all that were sent, and the ones that were checked.
   claim before changes.to_store(kept) {
-    last changes.read_for(_, _, asked, _, _) returned accepted
+    last changes.read_distinct(_, _, asked, _) returned accepted
       and asked == sent.changes
       and kept == accepted
   }
@@ -67,7 +67,7 @@ fn propose(caller: Captain, edit tx: Tx, id: Id<Routines>, sent: Proposal) -> Cr
 
   // Their baseline comes from the chart that they were checked against.
   claim before conflicts.baseline_of(made, chart) {
-    last changes.read_for returned accepted
+    last changes.read_distinct returned accepted
       and made == accepted
       and last book.load returned current
       and identical(chart, current)
@@ -75,7 +75,7 @@ fn propose(caller: Captain, edit tx: Tx, id: Id<Routines>, sent: Proposal) -> Cr
 
   routine = routines.find(caller.member, edit tx, id)
   current = book.load(caller.lead(), edit tx, routine)
-  wanted = changes.read_for(caller.member, edit tx, sent.changes, current)
+  wanted = changes.read_distinct(caller.member, edit tx, sent.changes, current)
   _ = book.require_safe(caller.lead(), edit tx, current.revised(wanted))
 
   baseline = json.AsText(conflicts.baseline_of(wanted, current))
