@@ -10,6 +10,7 @@ import server/db { Db }
 import server/http
 import server/slots
 import ./access
+import ./adoptions
 import ./book
 import ./changes
 import ./database
@@ -23,6 +24,7 @@ import ./refusals
 import ./revisions
 import ./routines
 import ./teams
+import ./trials
 
 // Placements and limits are only written by the function that takes a SafeChart. A new routine has
 // nobody in it, so any limits are safe.
@@ -67,7 +69,8 @@ fn add_routes(edit router: http.Router<access.Bearer>) {
   routines.add_routes(edit router)
   formations.add_routes(edit router)
   revisions.add_routes(edit router)
-  plans.add_routes(edit router)
+  trials.add_routes(edit router)
+  adoptions.add_routes(edit router)
   history.add_routes(edit router)
   pending.add_routes(edit router)
   router.health("/healthz", () => true)
