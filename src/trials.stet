@@ -14,7 +14,7 @@ import ./charts { Chart }
 import ./hazards
 import ./members { Named }
 import ./plans { SentPlan, read_plan }
-import ./refusals { Refusal }
+import ./reports { HazardReport }
 import ./routines
 import ./stale { PlanConflict }
 
@@ -33,7 +33,7 @@ pub fn add_routes(edit router: http.Router<Bearer>) {
 
 data Trial is Json {
   version: Int,
-  hazards: List<Refusal>,
+  hazards: List<HazardReport>,
   more_hazards: Bool,
   conflicts: List<PlanConflict>,
 }
@@ -92,7 +92,7 @@ fn Outcome.search(self) -> Trial {
   found = hazards.list(@chart, max_hazards)
   Trial {
     version: @version,
-    hazards: found.hazards.map(hazard => refusals.describe(hazard, @dancers, @chart.limits)),
+    hazards: found.hazards.map(hazard => reports.describe(hazard, @dancers, @chart.limits)),
     more_hazards: found.has_more,
     conflicts: copy @conflicts,
   }
