@@ -13,6 +13,7 @@ import server/owned
 import server/row_ids { Id }
 import server/tables
 import server/verbs
+import ./changes { StoredChanges }
 import ./history { WholeVersion }
 
 // ## Signing in
@@ -252,22 +253,22 @@ pub fn Member.own_positions(self, routine: Id<Routines>) -> sql.Rows<Positions> 
 // The versions that have a change for this member. A dancer sees no path but their own, so for them
 // the other dancers' changes are left out.
 pub fn Member.own_versions(self, routine: Id<Routines>) -> sql.Rows<WholeVersion> {
-  whole = history.with_revisions(
+  shown: sql.Fragment<StoredChanges> = match @role {
+    :captain | :choreographer => "changes"
+    :dancer => """
+      jsonb_path_query_array(
+        changes, 'strict $[*] ? (@.dancer_id == $id)', jsonb_build_object('id', {@id}::bigint))
+      """
+  }
+
+  history.with_revisions(
     Versions.readable(@team).where("""
       routine_id = {routine}
       and changes @> jsonb_build_array(jsonb_build_object('dancer_id', {@id}::bigint))
       """),
     Adopted.readable(@team).where("routine_id = {routine}"),
+    shown,
   )
-
-  if @role is :captain | :choreographer { return whole }
-  """
-    select version, made_by, made_at, tempo, min_spacing, top_speed, revision_ids, revision_id,
-      jsonb_path_query_array(
-        changes, 'strict $[*] ? (@.dancer_id == $id)', jsonb_build_object('id', {@id}::bigint)
-      ) as changes
-    from {whole}
-    """
 }
 
 // ## What a captain or a choreographer may reach

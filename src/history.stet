@@ -63,13 +63,15 @@ pub data Version is Json, Row {
 
 pub data WholeVersion is Json, Row { version: Version, changes: StoredChanges }
 
-// Both sets of rows have to be one routine's.
+// Both sets of rows have to be one routine's. `shown` picks what's shown of a version's changes.
 pub fn with_revisions(
   versions: sql.Rows<Versions>,
   adopted: sql.Rows<Adopted>,
+  shown: sql.Fragment<StoredChanges>,
 ) -> sql.Rows<WholeVersion> {
   """
-    select version, made_by, made_at, tempo, min_spacing, top_speed, changes, revision_ids,
+    select version, made_by, made_at, tempo, min_spacing, top_speed, revision_ids,
+      {shown} as changes,
       case when cardinality(revision_ids) = 1 then revision_ids[1] end as revision_id
     from {versions}, lateral (
       select array(
@@ -81,7 +83,7 @@ pub fn with_revisions(
 }
 
 fn versions_of(caller: Lead, routine: Id<Routines>) -> sql.Rows<WholeVersion> {
-  with_revisions(caller.versions(routine), caller.adopted(routine))
+  with_revisions(caller.versions(routine), caller.adopted(routine), "changes")
 }
 
 fn list_versions(caller: Lead, edit tx: Tx, id: Id<Routines>, paging: Paging) -> Page<Version> {
