@@ -11,6 +11,14 @@ pub data Limits is Json, Row { tempo: Tempo, min_spacing: Spacing, top_speed: Sp
 // The paths are by their dancers' ids. A chart may be unsafe.
 pub data Chart { limits: Limits, paths: Map<Int, Path> = Map() }
 
+// Unlike `==`, this also asks that the dancers are in the same order.
+pub fn Chart.is_copy_of(self, other: Chart) -> Bool {
+  claim result == identical(self, other)
+
+  proof maps_go_by_entries()
+  self == other and @paths.keys() == other.paths.keys()
+}
+
 // ## Changes
 
 // Places a dancer on a count, or with no spot, removes that placement.

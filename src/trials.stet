@@ -41,6 +41,20 @@ data Trial is Json {
 // A team's trials take turns, so however many it sends, they keep one core busy at most. One that's
 // waiting holds no connection to the database, and its body hasn't been parsed.
 fn queue_trial(caller: WaitingLead, id: Id<Routines>, body: http.Later<SentPlan>) -> Trial {
+  // The reply has no hazard just when the chart that an adoption would save is safe.
+  claim if succeeds {
+    last book.load returned current
+      and last read_plan returned plan
+      and result.hazards.is_empty()
+        == Chart { ..current.revised(plan.changes), limits: plan.limits }.is_safe()
+  }
+
+  // It has one entry for each hazard that the search of that chart lists.
+  claim if succeeds {
+    last load_outcome returned outcome
+      and result.hazards.size == hazards.list(outcome.chart, max_hazards).hazards.size
+  }
+
   turns = "trials of {caller.team_id}"
   slots.run_when_free(turns, () => 1, max_wait, () => run_trial(caller, id, body)) else fail busy()
 }
@@ -52,13 +66,21 @@ fn busy() -> error.Error {
 
 // Parsing and searching are slow, so they're done on another thread, and outside the transaction.
 fn run_trial(caller: WaitingLead, id: Id<Routines>, body: http.Later<SentPlan>) -> Trial {
-  claim before Outcome.search(searched) {
-    last load_outcome returned loaded and identical(searched, loaded)
+  claim before Outcome.search(given) {
+    last load_outcome returned loaded and identical(given, loaded)
   }
 
   sent = cores.compute(() => body.read()) else fail busy()
   outcome = db.snapshot(tx => load_outcome(caller.admit_again(edit tx), edit tx, id, sent))
-  cores.compute(() => outcome.search()) else fail busy()
+  searched = cores.compute(() => outcome.search()) else fail busy()
+
+  // A proof can't follow a value back from another thread, apart from what its type claims. So this
+  // checks that it's about the chart that was sent there.
+  if not searched.chart.is_copy_of(outcome.chart) {
+    fail error.other("the chart that was searched isn't the plan's outcome")
+  }
+
+  searched.reply
 }
 
 // What a plan would do to its routine. It's all that a trial needs from the database.
@@ -86,14 +108,29 @@ fn load_outcome(caller: Lead, edit tx: Tx, id: Id<Routines>, sent: SentPlan) -> 
   }
 }
 
-fn Outcome.search(self) -> Trial {
-  claim result.hazards.is_empty() == @chart.is_safe()
+// A trial's reply, and the chart that was searched for it.
+type Searched { chart: Chart, reply: Trial }
+  claim @reply.hazards.is_empty() == @chart.is_safe()
+  claim @reply.hazards.size == hazards.list(@chart, max_hazards).hazards.size
+
+fn Outcome.search(self) -> Searched {
+  claim identical(result.chart, @chart)
+
+  // The reply describes each hazard that was listed, in its place.
+  claim last hazards.list returned found
+    and result.reply.more_hazards == found.has_more
+    and result.reply.hazards.size == found.hazards.size
+    and every i, hazard in found.hazards {
+      identical(result.reply.hazards[i], reports.describe(hazard, @dancers, @chart.limits))
+    }
 
   found = hazards.list(@chart, max_hazards)
-  Trial {
+  reply = Trial {
     version: @version,
     hazards: found.hazards.map(hazard => reports.describe(hazard, @dancers, @chart.limits)),
     more_hazards: found.has_more,
     conflicts: copy @conflicts,
   }
+
+  Searched { chart: @chart, reply }
 }
