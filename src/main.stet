@@ -24,6 +24,7 @@ import ./refusals
 import ./revisions
 import ./routines
 import ./teams
+import ./tokens
 import ./trials
 
 // Placements and limits are only written by the function that takes a SafeChart. A new routine has
@@ -66,6 +67,7 @@ claim before revisions.decide(_, _, _, id, status) inside db.change {
 fn add_routes(edit router: http.Router<access.Bearer>) {
   teams.add_routes(edit router)
   members.add_routes(edit router)
+  tokens.add_routes(edit router)
   routines.add_routes(edit router)
   formations.add_routes(edit router)
   revisions.add_routes(edit router)

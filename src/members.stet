@@ -1,9 +1,8 @@
-// A team's roster. Any member can be placed on the floor, whatever their role.
+// A team's members and their roles. Any member can be placed on the floor, whatever their role.
 import error
 import json { Json }
 import sql { Row }
 import unicode
-import server/auth
 import server/db { Page, Tx }
 import server/http { Created }
 import server/owned
@@ -11,14 +10,13 @@ import server/row
 import server/row_ids { Id }
 import server/verbs { Verbs }
 import ./access { Bearer, Choreographer, Member, Members, Role }
+import ./tokens
 
 pub fn add_routes(edit router: http.Router<Bearer>) {
   router.query("GET /me", show_me)
   router.query("GET /members", list_members)
   router.change("POST /members", add_member)
   router.change("PUT /members/:id/role", set_role)
-  router.change("POST /members/:id/token", replace_token, key: :ignored)
-  router.change("DELETE /members/:id/token", revoke_token)
 }
 
 // A new name. Stored ones are read as Text, since older ones may be blank.
@@ -64,62 +62,24 @@ fn add_member(caller: Choreographer, edit tx: Tx, new: NewMember) -> Created<Pro
   Created(add(edit tx, caller.roster(), new))
 }
 
-// ## Roles and tokens
-
-// Nobody demotes or shuts out themselves, so a team always keeps a choreographer who can sign in.
-fn refuse_own(caller: Choreographer, id: Id<Members>) {
+// Returns the member whom the caller wants to demote or shut out. Nobody does that to themselves,
+// so a team always keeps a choreographer who can sign in.
+pub fn find_other(caller: Choreographer, edit tx: Tx, id: Id<Members>) -> Profile {
   if id == caller.member.id {
     fail error.conflict("Another choreographer has to do that for you.", code: "own_access")
   }
+
+  error.found(tx.find<Profile>(caller.member.roster(), id))
 }
 
 data NewRole is Json { role: Role }
-data SignedOut is Json { signed_out: List<Named> }
 
-fn set_role(caller: Choreographer, edit tx: Tx, id: Id<Members>, new: NewRole) -> SignedOut {
-  refuse_own(caller, id)
-  before = error.found(tx.find<Profile>(caller.member.roster(), id))
+fn set_role(caller: Choreographer, edit tx: Tx, id: Id<Members>, new: NewRole) -> tokens.Ended {
+  before = find_other(caller, edit tx, id)
   tx.must_change("update {caller.roster()} set role = {new.role} where id = {id}")
   if before.role is :choreographer and new.role is not :choreographer {
-    return sign_out(caller, edit tx, "id <> {id} and {id} = any(token_sources)")
+    return tokens.end_those_from(caller, edit tx, id)
   }
 
-  SignedOut { signed_out: [] }
-}
-
-// The member's last token stops working, and no other does. Each token has its own list of sources,
-// so replacing one that it came by doesn't alter that.
-fn replace_token(caller: Choreographer, edit tx: Tx, id: Id<Members>) -> http.Response {
-  token = auth.new_token()
-  var sources = copy caller.member.token_sources
-  _ = sources.push_unique(caller.member.id.value)
-  tx.must_change("""
-    update {caller.roster()} set token_hash = {token.hash}, token_sources = {sources}::bigint[]
-    where id = {id}
-    """)
-  http.json_with_token(201, "token", token)
-}
-
-// This is how someone leaves. Their row stays, since routines and their history name them.
-fn revoke_token(caller: Choreographer, edit tx: Tx, id: Id<Members>) -> SignedOut {
-  refuse_own(caller, id)
-  _ = error.found(tx.find<Profile>(caller.member.roster(), id))
-  sign_out(caller, edit tx, "id = {id} or {id} = any(token_sources)")
-}
-
-// Ends these members' tokens, or fails if the caller is among them, which rolls the request back.
-// One statement picks them and ends them, since the admin issues tokens without the team's lock.
-fn sign_out(caller: Choreographer, edit tx: Tx, whom: sql.Where<Members>) -> SignedOut {
-  ended = tx.execute_all<Named>("""
-    update {caller.roster().where(whom)} set token_hash = null
-    where token_hash is not null returning id, name
-    """)
-  if ended.any(member => member.id == caller.member.id) {
-    fail error.conflict(
-      "Your own token comes from them. The admin has to issue you a new one first.",
-      code: "own_access",
-    )
-  }
-
-  SignedOut { signed_out: ended.sorted_by(member => member.id.value) }
+  tokens.Ended { signed_out: [] }
 }
