@@ -14,7 +14,7 @@ import ./access {
 import ./book
 import ./changes { StoredChanges }
 import ./charts { Change, Limits }
-import ./members { Paging }
+import ./lists { Paging }
 import ./routines { Routine }
 
 pub fn add_routes(edit router: http.Router<Bearer>) {

@@ -5,11 +5,11 @@ import sql { Row }
 import unicode
 import server/db { Page, Tx }
 import server/http { Created }
-import server/owned
 import server/row
 import server/row_ids { Id }
 import server/verbs { Verbs }
 import ./access { Bearer, Choreographer, Member, Members, Role }
+import ./lists { Paging }
 import ./tokens
 
 pub fn add_routes(edit router: http.Router<Bearer>) {
@@ -22,8 +22,6 @@ pub fn add_routes(edit router: http.Router<Bearer>) {
 // A new name. Stored ones are read as Text, since older ones may be blank.
 pub type Name = Text
   where 1 <= it.char_count() <= 100, not unicode.trim(it).is_empty(), "can't be blank"
-
-pub type Paging = owned.Wanted<100>
 
 pub data NewMember is Json { name: Name, role: Role }
 pub data Profile is Json, Row { id: Id<Members>, name: Text, role: Role }

@@ -9,7 +9,8 @@ import server/verbs { Verbs }
 import ./access { Bearer, Choreographer, Members, Revisions, Routines }
 import ./book
 import ./changes { StoredChanges }
-import ./members { Named, Paging }
+import ./lists { Paging }
+import ./members { Named }
 import ./routines { Routine }
 
 pub fn add_routes(edit router: http.Router<Bearer>) {

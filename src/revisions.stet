@@ -12,7 +12,7 @@ import ./book
 import ./changes { SentChanges, StoredChanges }
 import ./charts { Chart, is_placed_after }
 import ./conflicts { Baseline, Conflict }
-import ./members { Paging }
+import ./lists { Paging }
 import ./paths { Mark }
 import ./routines
 import ./stale { Overwrite }

@@ -10,7 +10,8 @@ import server/verbs { Verbs }
 import ./access { Bearer, Choreographer, Member, Routines }
 import ./charts { Limits }
 import ./history
-import ./members { Name, Paging }
+import ./lists { Paging }
+import ./members { Name }
 
 pub fn add_routes(edit router: http.Router<Bearer>) {
   router.query("GET /routines", list_routines)
