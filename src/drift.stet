@@ -1,7 +1,7 @@
 // Whether a point that moves in a straight line, at a steady pace, comes within a radius of the
 // origin. The point is one dancer as another sees them. Nothing is sampled or rounded.
 import big { Integer }
-import ./paths { Count, last_count }
+import ./paths { Count }
 
 part proofs/drift
 
@@ -21,9 +21,6 @@ pub spec fn Time.is_between(self, start: Int, end: Int) -> Bool {
 pub type Length = Int where -4_000_000_000_000 <= it <= 4_000_000_000_000
 pub type Pace = Int where -400_000_000 <= it <= 400_000_000
 
-// A count, or the one just before the first or after the last.
-pub type Boundary = Int where -1 <= it <= last_count + 1
-
 // At time t the point is at (x + dx * t, y + dy * t).
 pub data Drift { x: Length, y: Length, dx: Pace, dy: Pace, radius: Length }
 
@@ -32,8 +29,11 @@ pub spec fn Drift.is_inside(self, t: Time) -> Bool {
   x * x + y * y < radius * radius
 }
 
-// Returns the time from start to end at which the point is nearest, if it's then inside the radius.
-pub fn Drift.find_inside(self, start: Boundary, end: Boundary) -> Instant? {
+pub fn Drift.is_still(self) -> Bool { @dx == 0 and @dy == 0 }
+
+// Returns the first time from start to end at which the point is nearest, if it's then inside the
+// radius.
+pub fn Drift.find_inside(self, start: Count, end: Count) -> Instant? {
   claim if start <= end and result is some(at) {
     at.time().is_between(start, end) and @is_inside(at.time())
   }
@@ -42,18 +42,18 @@ pub fn Drift.find_inside(self, start: Boundary, end: Boundary) -> Instant? {
     every t: Time { not (t.is_between(start, end) and @is_inside(t)) }
   }
 
-  // A point that's still is as near at any time, and the one that's returned is the end.
-  claim if @dx == 0 and @dy == 0 and result is some(at) { at.ticks == end and at.per == 1 }
+  // A point that's still is as near at any time, so the first is the start.
+  claim if @is_still() and result is some(at) { at.ticks == start and at.per == 1 }
 
   // The squared distance, less the squared radius, is a * t² + 2 * b * t + c.
   a = i128(@dx) * @dx + i128(@dy) * @dy
   b = i128(@x) * @dx + i128(@y) * @dy
   c = i128(@x) * @x + i128(@y) * @y - i128(@radius) * @radius
 
-  // If it's still closing in at the end, or already leaving at the start, that's its nearest.
-  is_closing = a * end + b <= 0
-  if is_closing or a * start + b >= 0 {
-    count = if is_closing { end } else { start }
+  // If it's already leaving at the start, or still closing in at the end, that's its nearest.
+  is_leaving = a * start + b >= 0
+  if is_leaving or a * end + b <= 0 {
+    count = if is_leaving { start } else { end }
     if (a * count + 2 * b) * count + c < 0 { return Instant { ticks: count, per: 1 } }
     prove every t: Time {
       if t.is_between(start, end) { height(a, b, c, t) >= 0 }
@@ -72,20 +72,6 @@ pub fn Drift.find_inside(self, start: Boundary, end: Boundary) -> Instant? {
 
   prove every t: Time { height(a, b, c, t) >= 0 } by { never_dips(a, b, c, t) }
   none
-}
-
-// The same, but for a point that's still, the time that's returned is the start.
-pub fn Drift.find_first_inside(self, start: Count, end: Count) -> Instant? {
-  claim if start <= end and result is some(at) {
-    at.time().is_between(start, end) and @is_inside(at.time())
-  }
-
-  claim if result is none {
-    every t: Time { not (t.is_between(start, end) and @is_inside(t)) }
-  }
-
-  nearest = try @find_inside(start, end)
-  if @dx == 0 and @dy == 0 { Instant { ticks: start, per: 1 } } else { nearest }
 }
 
 // On a whole count, this needs no big integers.

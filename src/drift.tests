@@ -12,7 +12,7 @@ test "only the times from start to end count" {
   expect passing.find_inside(13, 20) is none
 }
 
-test "a point that's still is reported at the end" {
+test "a point that's still is reported at the start" {
   still = Drift { x: 1, y: 1, dx: 0, dy: 0, radius: 2 }
-  expect still.find_inside(-1, 4) == Instant { ticks: 4, per: 1 }
+  expect still.find_inside(1, 4) == Instant { ticks: 1, per: 1 }
 }

@@ -1,5 +1,5 @@
 // Where a dancer is between their marks.
-import ./drift { Boundary, Time }
+import ./drift { Time }
 import ./paths { Count, Mark, Path, last_count }
 
 part proofs/motion
@@ -33,6 +33,9 @@ pub type Offset = Int where -200_000_000 <= it <= 200_000_000
 
 // From one coordinate to another.
 pub type Shift = Int where -20_000 <= it <= 20_000
+
+// A count, or the one just before the first or after the last.
+pub type Boundary = Int where -1 <= it <= last_count + 1
 
 // One straight part of a path. At count t, from start to end, the dancer is at
 // (x + dx * t, y + dy * t) / scale.

@@ -1,4 +1,4 @@
-import ./paths { Coordinate, Count, path_of }
+import ./paths { Coordinate, path_of }
 
 test "dancers who swap places collide between counts, though they're clear on both" {
   (a, b) = (path_of([(0, -100, 0), (1, 100, 0)]), path_of([(0, 100, 0), (1, -100, 0)]))

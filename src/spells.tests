@@ -1,4 +1,4 @@
-import ./paths { Coordinate, path_of }
+import ./paths { Coordinate, Count, path_of }
 
 // The count that's named for each spell near someone who stands in the middle of the floor.
 fn counts_near_middle(marks: [(Count, Coordinate, Coordinate)]) -> List<F64> {

@@ -1,28 +1,30 @@
 // Why the gap between two legs says how close their dancers are.
 part of spacing
 
-pub spec fn is_on_leg(path: Path, next: Int, count: Int) -> Bool {
+spec fn is_on_leg(path: Path, next: Int, count: Int) -> Bool {
   marks = path.marks
   0 <= next <= marks.size
     and (if next == 0 { -1 } else { marks[next - 1].count }) <= count
-    and (next == marks.size or count < marks[next].count)
+    and (next == marks.size or count <= marks[next].count)
 }
 
-pub spec fn is_clear_until(a: Path, b: Path, spacing: Int, count: Int) -> Bool {
+pub spec fn Walk.is_along(self, a: Path, b: Path) -> Bool {
+  is_on_leg(a, @next_a, @start) and is_on_leg(b, @next_b, @start)
+}
+
+pub spec fn Approach.is_true_of(self, a: Path, b: Path, spacing: Int) -> Bool {
+  @at.time().is_between(@start, @end) and @gap.is_inside(@at.time()) and every t: Time {
+    if t.is_between(@start, @end) and @gap.is_inside(t) { are_too_close(a, b, spacing, t) }
+  }
+}
+
+spec fn is_clear_until(a: Path, b: Path, spacing: Int, count: Int) -> Bool {
   every t: Time {
     if t.is_between(0, count) { not are_too_close(a, b, spacing, t) }
   }
 }
 
-pub proof fn gap_is_distance(
-  a: Leg,
-  b: Leg,
-  spacing: Int,
-  gap: Drift,
-  p: Point,
-  q: Point,
-  t: Time,
-) {
+proof fn gap_is_distance(a: Leg, b: Leg, spacing: Int, gap: Drift, p: Point, q: Point, t: Time) {
   require a.is_at(t, p), b.is_at(t, q)
   require gap.x == a.x * b.scale - b.x * a.scale, gap.dx == a.dx * b.scale - b.dx * a.scale
   require gap.y == a.y * b.scale - b.y * a.scale, gap.dy == a.dy * b.scale - b.dy * a.scale
