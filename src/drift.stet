@@ -1,5 +1,6 @@
 // Whether a point that moves in a straight line, at a steady pace, comes within a radius of the
-// origin. The point is one dancer as another sees them. Nothing is sampled or rounded.
+// origin. The point is one dancer as another sees them. That's decided exactly, with no sampling.
+// Only the last section rounds, to give a time or a distance for people to read.
 import big { Integer }
 import ./paths { Count }
 
@@ -74,8 +75,8 @@ pub fn Drift.find_inside(self, start: Count, end: Count) -> Instant? {
   none
 }
 
-// On a whole count, this needs no big integers.
-pub fn Drift.is_inside_on(self, count: Count) -> Bool {
+// A whole count needs no big integers, as a fraction may.
+pub fn Drift.is_inside_on_count(self, count: Count) -> Bool {
   (x, y) = (i128(@x + @dx * count), i128(@y + @dy * count))
   x * x + y * y < i128(@radius) * @radius
 }
@@ -113,41 +114,7 @@ pub fn Square.is_less_than(self, other: Square) -> Bool {
   @over.mul(other.under).compare(other.over.mul(@under)) < 0
 }
 
-// Rounds a time at which the point is inside to a thousandth of a count, or as much more finely as
-// it takes to stay inside.
-pub fn Drift.round_inside(self, at: Instant, start: Count, end: Count) -> Instant {
-  require start <= end
-  claim result == at or (result.time().is_between(start, end) and @is_inside(result.time()))
-
-  for per in decimal_scales {
-    ticks = (at.count() * F64(per)).round().to_int_clamped(start * per, end * per)
-    if @is_inside_at(ticks, per) { return Instant { ticks, per } }
-  }
-
-  at
-}
-
-// An F64 holds 15 digits, and a count has up to four before its point.
-const decimal_scales: [Scale; 9] = [
-  1_000, 10_000, 100_000, 1_000_000, 10_000_000, 100_000_000, 1_000_000_000, 10_000_000_000,
-  100_000_000_000,
-]
-
-type Scale = Int where 1 <= it <= 100_000_000_000
-
-fn Drift.is_inside_at(self, ticks: Int, per: Scale) -> Bool {
-  claim result == @is_inside(Time { ticks, per })
-
-  (x, y) = (i128(@x) * per + i128(@dx) * ticks, i128(@y) * per + i128(@dy) * ticks)
-  radius = i128(@radius) * per
-  if Narrow.of(x) is some(a) and Narrow.of(y) is some(b) and Narrow.of(radius) is some(r) {
-    return i128(a) * a + i128(b) * b < i128(r) * r
-  }
-
-  product(x, x).add(product(y, y)).compare(product(radius, radius)) < 0
-}
-
-// A trial can make millions of these products, and most don't need big integers, which are slow.
+// A trial can make millions of products, and most don't need big integers, which are slow.
 // Two products of narrow numbers add up within an i128.
 type Narrow = Int where -0x7fff_ffff_ffff_ffff <= it
 
@@ -161,10 +128,46 @@ fn product(first: i128, second: i128) -> Integer {
   Integer.from_i128(first).mul(Integer.from_i128(second))
 }
 
-// The time in counts, for people to read.
+// ## For people to read
+
+// Rounds a time at which the point is inside to a thousandth of a count, or as much more finely as
+// it takes to stay inside.
+pub fn Drift.round_inside(self, at: Instant, start: Count, end: Count) -> Instant {
+  require start <= end
+  claim result == at or (result.time().is_between(start, end) and @is_inside(result.time()))
+
+  for per in decimal_scales {
+    ticks = (at.count() * F64(per)).round().to_int_clamped(start * per, end * per)
+    if @is_inside_at_fraction(ticks, per) { return Instant { ticks, per } }
+  }
+
+  at
+}
+
+// An F64 holds 15 digits, and a count has up to four before its point.
+const decimal_scales: [Scale; 9] = [
+  1_000, 10_000, 100_000, 1_000_000, 10_000_000, 100_000_000, 1_000_000_000, 10_000_000_000,
+  100_000_000_000,
+]
+
+type Scale = Int where 1 <= it <= 100_000_000_000
+
+fn Drift.is_inside_at_fraction(self, ticks: Int, per: Scale) -> Bool {
+  claim result == @is_inside(Time { ticks, per })
+
+  (x, y) = (i128(@x) * per + i128(@dx) * ticks, i128(@y) * per + i128(@dy) * ticks)
+  radius = i128(@radius) * per
+  if Narrow.of(x) is some(a) and Narrow.of(y) is some(b) and Narrow.of(radius) is some(r) {
+    return i128(a) * a + i128(b) * b < i128(r) * r
+  }
+
+  product(x, x).add(product(y, y)).compare(product(radius, radius)) < 0
+}
+
+// The time in counts.
 pub fn Instant.count(self) -> F64 { F64(@ticks) / F64(@per) }
 
-// How far the point is from the origin, for people to read.
+// How far the point is from the origin.
 pub fn Drift.distance_at(self, at: Instant) -> F64 {
   (x, y) = (F64(@x) + F64(@dx) * at.count(), F64(@y) + F64(@dy) * at.count())
   (x * x + y * y).sqrt()

@@ -25,7 +25,7 @@ pub fn find(a: Path, b: Path, spacing: Spacing) -> List<NearMiss> {
 
     // They can't part and meet again within a stretch. So the last spell goes on just if they're
     // too close as this stretch starts.
-    if closest.is_empty() or not approach.gap.is_inside_on(approach.start) {
+    if closest.is_empty() or not approach.gap.is_inside_on_count(approach.start) {
       closest.push(approach)
     } else if is_closer(approach, closest[closest.size - 1]) {
       closest[closest.size - 1] = approach

@@ -13,7 +13,7 @@ spec fn covers(path: Path, other: Path) -> Bool {
   every mark in other.marks { is_on(path, mark) }
 }
 
-proof fn is_on_own_mark(path: Path, mark: Mark) {
+pub proof fn is_on_own_mark(path: Path, mark: Mark) {
   require path.marks.has(mark)
   claim is_on(path, mark)
 }

@@ -61,8 +61,8 @@ pub proof fn marks_are_spaced(a: Path, b: Path, spacing: Int, on_a: Mark, on_b: 
 
   t = Time { ticks: on_a.count, per: 1 }
   (p, q) = (position(a, t), position(b, t))
-  is_on_mark(a, on_a)
-  is_on_mark(b, on_b)
+  motion.is_on_own_mark(a, on_a)
+  motion.is_on_own_mark(b, on_b)
   prove not are_too_close(a, b, spacing, t)
   (across, along) = (p.x * q.scale - q.x * p.scale, p.y * q.scale - q.y * p.scale)
   scale_is_ignored(
@@ -75,11 +75,4 @@ pub proof fn marks_are_spaced(a: Path, b: Path, spacing: Int, on_a: Mark, on_b: 
     spacing,
     p.scale * q.scale,
   )
-}
-
-proof fn is_on_mark(path: Path, mark: Mark) {
-  require path.marks.has(mark)
-
-  spec point = position(path, Time { ticks: mark.count, per: 1 })
-  claim point.scale > 0 and point.x == mark.x * point.scale and point.y == mark.y * point.scale
 }
