@@ -6,7 +6,9 @@ import signal
 import time
 from concurrent.futures import ThreadPoolExecutor
 
-from servers import RUNNING, add_routine, at, call, encode, exchange, placements_of, run, try_in_time, wandering
+from client import add_routine, call, encode, exchange, placements_of, try_in_time
+from servers import RUNNING, run
+from shapes import at, wandering
 
 
 def pile_ups(choreographer, captain, dancers):

@@ -1,6 +1,8 @@
 #!/usr/bin/env python3
 """The built server lists updates that have the largest versions that the limits allow."""
-from servers import add_routine, at, call, run
+from client import add_routine, call
+from servers import run
+from shapes import at
 
 
 def update_pages(token, routine, query):

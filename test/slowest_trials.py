@@ -2,7 +2,9 @@
 """The development build, which is the slower one, answers the slowest trials within ten seconds."""
 import random
 
-from servers import add_routine, at, grazing, run, try_in_time
+from client import add_routine, try_in_time
+from servers import run
+from shapes import at, grazing
 
 
 def grazes(choreographer, captain, dancers):

@@ -1,10 +1,9 @@
 #!/usr/bin/env python3
 """No flood of trials holds up another team, whoever sends it, and whichever step takes the time."""
-import os
-
-from servers import add_routine, at, call, flood, run, wandering
-
-os.environ["STET_CORES"] = "1"  # so that an idle core can't serve the other team
+from client import add_routine, call
+from floods import flood
+from servers import run
+from shapes import at, wandering
 
 
 def floods(choreographer, captain, dancers):
@@ -28,4 +27,4 @@ def floods(choreographer, captain, dancers):
         assert flood(leads, routine, plan)[0] == status
 
 
-run(floods)
+run(floods, cores=1)  # so that an idle core can't serve the other team

@@ -1,6 +1,9 @@
 #!/usr/bin/env python3
 """While a captain sends 100 heavy trials at once, another team's small requests are still answered."""
-from servers import add_routine, at, flood, grazing, run, try_in_time
+from client import add_routine, try_in_time
+from floods import flood
+from servers import run
+from shapes import at, grazing
 
 
 def heavy_trials(choreographer, captain, dancers):
