@@ -3,7 +3,7 @@
 from client import add_routine, call
 from floods import flood
 from servers import run
-from shapes import at, wandering
+from shapes import at, nudged, wandering
 
 
 def floods(choreographer, captain, dancers):
@@ -12,12 +12,10 @@ def floods(choreographer, captain, dancers):
         member = call(201, choreographer, "POST", "/members", {"name": "Cap", "role": "captain"})
         leads.append(call(201, choreographer, "POST", f"/members/{member['id']}/token")["token"])
 
-    def moved(by):
-        return [{**it, "spot": {**it["spot"], "x": it["spot"]["x"] + by}} for it in placed]
-
-    routine, placed = add_routine(choreographer), wandering(dancers[:200], 0)["changes"]
+    routine, placed = add_routine(choreographer), wandering(dancers, 0)
     call(200, choreographer, "POST", f"{routine}/placements", {"changes": placed})
-    ids = [call(201, captain, "POST", f"{routine}/revisions", {"changes": moved(by)})["id"] for by in [1, 2]]
+    ids = [call(201, captain, "POST", f"{routine}/revisions", {"changes": nudged(placed, by)})["id"]
+           for by in [1, 2]]
 
     for status, plan in [
         (200, {"limits": {"min_spacing": 10_000}}),  # a tiny body, and a long search

@@ -8,12 +8,11 @@ from concurrent.futures import ThreadPoolExecutor
 
 from client import add_routine, call, encode, exchange, placements_of, try_in_time
 from servers import RUNNING, run
-from shapes import at, wandering
+from shapes import at, darting, delayed, nudged, removed, spread, wandering
 
 
 def pile_ups(choreographer, captain, dancers):
-    """Full routines in which everyone collides. Each dancer has counts of their own, so there are
-    two million stretches to look at."""
+    """Full routines in which everyone collides."""
     rng, routine = random.Random(0), add_routine(choreographer)
 
     def anywhere(reach):
@@ -23,11 +22,10 @@ def pile_ups(choreographer, captain, dancers):
         (10_000, anywhere(3_000)),  # one long spell for each pair
         (10_000, anywhere(10_000)),  # many spells, with the largest numbers
         (50, lambda i, step: (0, 0)),  # every moment ties
-        (1, lambda i, step: ((-1) ** (i + step) * 10_000, 0)),  # brief spells, hard to round
+        (1, darting),
         (10_000, lambda i, step: ((-1) ** (i + step) * 3_000, i)),  # many close passes in a spell
     ]:
-        changes = [at(dancer, step * 200 + i, *spot(i, step))
-                   for i, dancer in enumerate(dancers[:200]) for step in range(50)]
+        changes = spread(dancers, spot)
         plan = {"changes": changes + changes, "limits": {"min_spacing": spacing}}
         trial = try_in_time(captain, routine, plan)
         counts = [hazard["count"] for hazard in trial["hazards"]]
@@ -51,31 +49,29 @@ def held_up(token, path, plan, after):
 def slow_machine(choreographer, captain, dancers):
     """A trial that's held up is still answered, and an adoption keeps its transaction."""
     routine = add_routine(choreographer)
-    plan = {"changes": [at(dancer, step * 200 + i, (-1) ** (i + step) * 10_000, 0)
-                        for i, dancer in enumerate(dancers[:200]) for step in range(50)]}
-    assert held_up(captain, f"{routine}/trial", plan, after=0.5)["more_hazards"]
-    assert held_up(choreographer, f"{routine}/adopt", wandering(dancers[:200], 0), after=0.25)["version"] == 1
+    unsafe, safe = {"changes": spread(dancers, darting)}, {"changes": wandering(dancers, 0)}
+    assert held_up(captain, f"{routine}/trial", unsafe, after=0.5)["more_hazards"]
+    assert held_up(choreographer, f"{routine}/adopt", safe, after=0.25)["version"] == 1
 
 
 def largest_plan(choreographer, captain, dancers):
     """A hundred revisions move every placement of a full routine one count later."""
-    routine, placed = add_routine(choreographer), wandering(dancers[:200], 0)["changes"]
+    routine, placed = add_routine(choreographer), wandering(dancers, 0)
     call(200, choreographer, "POST", f"{routine}/placements", {"changes": placed})
-    removals = [{**change, "spot": None} for change in placed]
-    later = [{**change, "count": change["count"] + 1} for change in placed]
+    removals, later = removed(placed), delayed(placed)
     ids = [
         call(201, captain, "POST", f"{routine}/revisions",
              {"changes": later[i:i + 100] + removals[i:i + 100]})["id"]
         for i in range(0, 10_000, 100)
     ]
-    nudged = [{**it, "spot": {**it["spot"], "x": it["spot"]["x"] + 1}} for it in placed]
-    call(200, choreographer, "POST", f"{routine}/placements", {"changes": nudged})
+    newer = nudged(placed, 1)
+    call(200, choreographer, "POST", f"{routine}/placements", {"changes": newer})
 
     # A plan's size comes before its overlaps, and those before the routine's size.
     extra = at(dancers[200], 0, 9_900, 9_900)
     for code, plan in [
         ("plan_too_large", {"revisions": ids, "changes": [later[0]]}),
-        ("plan_too_large", {"changes": placed + nudged + [extra]}),
+        ("plan_too_large", {"changes": placed + newer + [extra]}),
         ("overlap", {"revisions": ids[:1], "changes": [extra, placed[0]]}),
         ("routine_full", {"revisions": ids[:1], "changes": [extra]}),
     ]:

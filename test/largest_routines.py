@@ -4,12 +4,12 @@ import random
 
 from client import add_routine, call, placements_of
 from servers import run
-from shapes import at, wandering
+from shapes import at, delayed, nudged, removed, wandering
 
 
 def largest(choreographer, captain, dancers):
     routine, cast = add_routine(choreographer), dancers[:200]
-    call(200, choreographer, "POST", f"{routine}/placements", wandering(cast, 0))
+    call(200, choreographer, "POST", f"{routine}/placements", {"changes": wandering(cast, 0)})
     call(200, choreographer, "PATCH", f"{routine}/limits", {"tempo": 140})
     one_more = {"changes": [at(cast[0], 10_000, -9700, -9700)]}
     assert call(409, captain, "POST", f"{routine}/revisions", one_more)["code"] == "routine_full"
@@ -18,7 +18,7 @@ def largest(choreographer, captain, dancers):
     refused = call(409, captain, "POST", f"{add_routine(choreographer)}/revisions", crowd)
     assert refused["code"] == "routine_full"
 
-    proposal = wandering(cast, 1)
+    proposal = {"changes": wandering(cast, 1)}
     revision = call(201, captain, "POST", f"{routine}/revisions", proposal)["id"]
     assert call(200, captain, "GET", f"/revisions/{revision}")["changes"] == proposal["changes"]
     pending = call(200, choreographer, "GET", "/pending-moves")["items"][-1]
@@ -30,27 +30,23 @@ def largest(choreographer, captain, dancers):
     assert call(200, captain, "GET", f"{routine}/versions/3")["changes"] == proposal["changes"]
 
     # A dancer who leaves a full routine makes room for another in the same change.
-    leaving = [{**change, "spot": None} for change in stored if change["dancer_id"] == cast[0]]
+    leaving = removed(change for change in stored if change["dancer_id"] == cast[0])
     swap = {"changes": leaving + [at(dancers[200], 0, -9700, -9700)]}
     call(200, choreographer, "POST", f"{routine}/placements", swap)
 
 
 def delay(choreographer, captain, dancers):
     """The music gains a count at the start, so every placement of a full routine comes one later."""
-    routine, placed = add_routine(choreographer), wandering(dancers[:200], 0)["changes"]
+    routine, placed = add_routine(choreographer), wandering(dancers, 0)
     call(200, choreographer, "POST", f"{routine}/placements", {"changes": placed})
-    removals = [{**change, "spot": None} for change in placed]
-    later = [{**change, "count": change["count"] + 1} for change in placed]
-    call(201, captain, "POST", f"{routine}/revisions", {"changes": removals + later})
+    call(201, captain, "POST", f"{routine}/revisions", {"changes": removed(placed) + delayed(placed)})
 
 
 def stale(choreographer, captain, dancers):
     """Every placement of a full routine conflicts, and the refusal lists them all in order."""
-    routine, first = add_routine(choreographer), wandering(dancers[:200], 0)["changes"]
+    routine, first = add_routine(choreographer), wandering(dancers, 0)
     call(200, choreographer, "POST", f"{routine}/placements", {"changes": first})
-    proposed, newer = [
-        [{**it, "spot": {**it["spot"], "x": it["spot"]["x"] + by}} for it in first] for by in [1, 2]
-    ]
+    proposed, newer = nudged(first, 1), nudged(first, 2)
     revision = call(201, captain, "POST", f"{routine}/revisions", {"changes": proposed[::-1]})["id"]
     call(200, choreographer, "POST", f"{routine}/placements", {"changes": newer})
     assert call(409, choreographer, "POST", f"/revisions/{revision}/approve")["conflicts"] == [
@@ -78,7 +74,7 @@ def rewrite(choreographer, captain, dancers):
         after = draw_full_routine(rng, dancers, size)
         kept = {(it["dancer_id"], it["count"]) for it in after}
         gone = [it for it in before if (it["dancer_id"], it["count"]) not in kept]
-        changes = {"changes": after + [{**it, "spot": None} for it in gone]}
+        changes = {"changes": after + removed(gone)}
         if turn % 2 == 0:
             call(200, choreographer, "POST", f"{routine}/placements", changes)
         else:

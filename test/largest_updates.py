@@ -2,7 +2,7 @@
 """The built server lists updates that have the largest versions that the limits allow."""
 from client import add_routine, call
 from servers import run
-from shapes import at
+from shapes import at, delayed, removed
 
 
 def update_pages(token, routine, query):
@@ -22,11 +22,9 @@ def largest_updates(choreographer, captain, dancers):
     dancer = call(201, choreographer, "POST", f"/members/{dancers[0]}/token")["token"]
     counts = range(0, 10_000, 2)
     placed = [at(who, count, x, 0) for who, x in [(lead, -100), (dancers[0], 0)] for count in counts]
-    removals = [{**change, "spot": None} for change in placed]
-    later = [{**change, "count": change["count"] + 1} for change in placed]
+    removals, later = removed(placed), delayed(placed)
     alone = [at(dancers[0], count, 0, 0) for count in range(10_000)]
-    cleared = [{**change, "spot": None} for change in later]
-    history = [placed, placed, placed[:1], removals + later, later[:1], cleared, alone, alone, alone]
+    history = [placed, placed, placed[:1], removals + later, later[:1], removed(later), alone, alone, alone]
     for changes in history:
         call(200, choreographer, "POST", f"{routine}/placements", {"changes": changes})
 
