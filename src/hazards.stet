@@ -67,11 +67,8 @@ fn Shortlist.add_dancer(edit self, chart: Chart, dancer: Int, path: Path, limit:
   }
 
   for other, other_path in chart.paths {
-    invariant @is_true_of(chart, limit)
-
     if dancer >= other { continue }
     for at, miss in spells.find(path, other_path, limits.min_spacing) {
-      invariant @is_true_of(chart, limit)
       invariant at == 0 or @covers(:pair(dancer, other))
 
       @add(:too_close(dancer, other, miss), limit)

@@ -19,7 +19,6 @@ pub fn find(a: Path, b: Path, spacing: Spacing) -> List<NearMiss> {
 
   var closest = List<Approach>(), walk = Walk()
   while walk.next_approach(a, b, spacing) is some(approach) {
-    invariant walk.is_along(a, b)
     invariant if closest.is_empty() { walk.start == 0 }
     invariant every kept in closest { kept.is_true_of(a, b, spacing) }
 

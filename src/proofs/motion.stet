@@ -74,6 +74,7 @@ proof fn together_on_mark(a: Path, b: Path, mark: Mark) {
   spec t = at_count(mark.count)
   claim position(a, t).is_same_as(position(b, t)) == (is_on(a, mark) and is_on(b, mark))
 
+  // Whoever's mark it is, they're on it.
   if a.marks.has(mark) { is_on_own_mark(a, mark) } else { is_on_own_mark(b, mark) }
   (p, q) = (position(a, t), position(b, t))
   if p.is_on(mark) {

@@ -61,8 +61,8 @@ pub proof fn marks_are_spaced(a: Path, b: Path, spacing: Int, on_a: Mark, on_b: 
 
   t = Time { ticks: on_a.count, per: 1 }
   (p, q) = (position(a, t), position(b, t))
-  motion.is_on_own_mark(a, on_a)
-  motion.is_on_own_mark(b, on_b)
+  motion.is_on_own_mark(a, on_a)  // So p is that mark,
+  motion.is_on_own_mark(b, on_b)  // and q is this one.
   prove not are_too_close(a, b, spacing, t)
   (across, along) = (p.x * q.scale - q.x * p.scale, p.y * q.scale - q.y * p.scale)
   scale_is_ignored(
